@@ -1,0 +1,32 @@
+// The pieces in a load, and how fast each may be heated.
+import ./units { Rate, Temperature, degree }
+
+// Damp clay holds water until this temperature, and bursts if that boils too fast.
+pub const dry_from = 120 * degree
+
+const thin_clay_limit = 300
+const one_millimeter_limit = 1_500
+const damp_slowdown = 4
+
+pub type Millimeters = Int where 1 <= it <= 100
+pub type Moisture = dry | damp
+pub data Piece { thickness: Millimeters, moisture: Moisture, stated_limit: Rate? = none }
+
+// The fastest that the piece may be heated while it's at this temperature.
+pub fn Piece.limit_at(self, temperature: Temperature) -> Rate {
+  // A caller's own limit is never exceeded, and can't excuse thick or damp clay.
+  claim if @stated_limit is some(stated) { result <= stated }
+  claim result <= 300 and result * @thickness <= 1_500
+  claim if @moisture is :damp and temperature < 120 * degree { result * @thickness <= 375 }
+
+  when_dry = min(one_millimeter_limit / @thickness, thin_clay_limit)
+  is_wet = @moisture is :damp and temperature < dry_from
+  limit = if is_wet { when_dry / damp_slowdown } else { when_dry }
+  if @stated_limit is some(stated) { min(limit, stated) } else { limit }
+}
+
+// The limit of the most delicate piece, or none if there are no pieces.
+pub fn limit_at(pieces: [Piece], temperature: Temperature) -> Rate? {
+  delicate = try pieces.min_by(piece => piece.limit_at(temperature))
+  delicate.limit_at(temperature)
+}

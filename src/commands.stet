@@ -1,0 +1,16 @@
+// Carries out requests, and returns their replies. Nothing here waits.
+import ./clay
+import ./kiln { Kiln }
+import ./protocol { Command }
+import ./units { room }
+
+pub fn run(edit kiln: Kiln, command: Command) -> Text {
+  match command {
+    :add_piece(piece) => {
+      kiln.add_piece(piece)
+      drying_limit = clay.limit_at(kiln.pieces, room) else panic("a piece was just added")
+      limit = clay.limit_at(kiln.pieces, clay.dry_from) else panic("a piece was just added")
+      "OK pieces={kiln.pieces.size} drying_limit={drying_limit} limit={limit}"
+    }
+  }
+}
