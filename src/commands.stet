@@ -1,7 +1,7 @@
 // Carries out requests, and returns their replies. Nothing here waits.
 import ./clay
 import ./kiln { Kiln }
-import ./protocol { Command }
+import ./protocol { Command, Query }
 import ./units { room }
 
 pub fn run(edit kiln: Kiln, command: Command) -> Text {
@@ -11,6 +11,15 @@ pub fn run(edit kiln: Kiln, command: Command) -> Text {
       drying_limit = clay.limit_at(kiln.pieces, room) else panic("a piece was just added")
       limit = clay.limit_at(kiln.pieces, clay.dry_from) else panic("a piece was just added")
       "OK pieces={kiln.pieces.size} drying_limit={drying_limit} limit={limit}"
+    }
+  }
+}
+
+pub fn answer(kiln: Kiln, query: Query) -> Text {
+  match query {
+    :check(program) => {
+      kiln.check_program(program)
+      "OK"
     }
   }
 }

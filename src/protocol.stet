@@ -1,21 +1,27 @@
 // Parses a line into a request. README.md describes the protocol.
 import ./clay { Millimeters, Moisture, Piece }
+import ./program { Celsius, HoldMinutes, Program, Segment, Segments }
 import ./refusal { Refusal }
 import ./units { Rate }
 
-pub type Command = add_piece(Piece)
+pub type Request = command(Command) | query(Query)
 
-pub fn parse(line: [u8]) -> Command fails Refusal {
+// A command may change the kiln, and a query only reads it.
+pub type Command = add_piece(Piece)
+pub type Query = check(Program)
+
+pub fn parse(line: [u8]) -> Request fails Refusal {
   text = line.utf8() else fail Refusal.unknown_command
   words = text.words().list()
   verb = words.first() else fail Refusal.unknown_command
   arguments = words[1..]
-  command: Command? = match verb {
-    "PIECE" => parse_piece(arguments).map(piece => :add_piece(piece))
+  request: Request? = match verb {
+    "PIECE" => parse_piece(arguments).map(piece => :command(:add_piece(piece)))
+    "CHECK" => parse_program(arguments).map(program => :query(:check(program)))
     else => fail Refusal.unknown_command
   }
 
-  command else fail Refusal.bad_arguments
+  request else fail Refusal.bad_arguments
 }
 
 fn parse_piece(arguments: [Str]) -> Piece? {
@@ -29,5 +35,20 @@ fn parse_piece(arguments: [Str]) -> Piece? {
     thickness: try Millimeters.of(try arguments[0].parse_digits(10)),
     moisture: try Moisture.from_name(arguments[1]),
     stated_limit,
+  }
+}
+
+fn parse_program(arguments: [Str]) -> Program? {
+  var segments = List<Segment>()
+  for argument in arguments { segments.push(try parse_segment(argument)) }
+  Program { segments: try Segments.of(segments) }
+}
+
+fn parse_segment(argument: Str) -> Segment? {
+  [rate, celsius, hold] = argument.split(':').list() else return none
+  Segment {
+    rate: try Rate.of(try rate.parse_digits(10)),
+    celsius: try Celsius.of(try celsius.parse_digits(10)),
+    hold: try HoldMinutes.of(try hold.parse_digits(10)),
   }
 }

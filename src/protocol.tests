@@ -1,7 +1,9 @@
+import ./samples { glaze }
+
 test "a piece may have a limit of its own" {
-  expect parse("PIECE 8 dry") == :add_piece(Piece { thickness: 8, moisture: :dry })
+  expect parse("PIECE 8 dry") == :command(:add_piece(Piece { thickness: 8, moisture: :dry }))
   expect parse(" PIECE  100 damp 40")
-    == :add_piece(Piece { thickness: 100, moisture: :damp, stated_limit: 40 })
+    == :command(:add_piece(Piece { thickness: 100, moisture: :damp, stated_limit: 40 }))
 }
 
 test "a piece needs a thickness in range, and has to say whether it's damp" {
@@ -12,4 +14,24 @@ test "a piece needs a thickness in range, and has to say whether it's damp" {
 test "anything else isn't a command" {
   expect parse(each("", " ", "piece 8 dry", "HELLO")) fails :unknown_command
   expect parse([0xff]) fails :unknown_command
+}
+
+test "a program is a list of segments" {
+  expect parse("CHECK 60:120:30 150:1120:0 60:1220:40") == :query(:check(glaze()))
+}
+
+test "a segment has three numbers in range" {
+  segment =
+    each("", "60:120", "6:120:0:0", "0:120:0", "60:20:0", "60:1301:0", "6:120:1441", "6:99:")
+  expect parse("CHECK {segment}") fails :bad_arguments
+}
+
+test "a program has to rise" {
+  expect parse("CHECK 60:600:0 60:{each(599, 600)}:0") fails :bad_arguments
+}
+
+test "a program has at most 32 segments" {
+  segments = List.filled_by(33, i => "60:{100 + i}:0")
+  expect parse("CHECK {segments[..32].join(" ")}") is :query(_)
+  expect parse("CHECK {segments.join(" ")}") fails :bad_arguments
 }

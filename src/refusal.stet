@@ -1,9 +1,12 @@
 // Why a request was refused. A refused request changes nothing.
+import ./program { TooFast }
 
 pub type Refusal =
   | unknown_command
   | bad_arguments
-  | full  // The kiln has no room for another piece.
+  | full   // The kiln has no room for another piece.
+  | empty  // No piece has been entered, so there's no limit to check a program against.
+  | too_fast(TooFast)
 
 // The words that follow "ERR" in the reply.
 pub fn Refusal.words(self) -> Text {
@@ -11,5 +14,7 @@ pub fn Refusal.words(self) -> Text {
     :unknown_command => "unknown_command"
     :bad_arguments => "bad_arguments"
     :full => "full"
+    :empty => "empty"
+    :too_fast(fault) => "too_fast segment={fault.index + 1} limit={fault.limit}"
   }
 }

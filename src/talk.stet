@@ -1,4 +1,5 @@
-// Handles one connection. A command gets its reply only once its effect is on disk.
+// Handles one connection. A command gets its reply only once its effect is on disk, and a
+// query sees only what is on disk.
 import error
 import net
 import server/listener
@@ -38,8 +39,12 @@ pub fn handle_connection(edit connection: listener.Connection) {
 }
 
 fn respond(line: [u8]) -> Text {
-  command = protocol.parse(line)
-  database.change(rules.no_caller(), (state, _) => commands.run(edit state.kiln, command))
+  match protocol.parse(line) {
+    :query(query) => commands.answer(database.state().kiln, query)
+    :command(command) => {
+      database.change(rules.no_caller(), (state, _) => commands.run(edit state.kiln, command))
+    }
+  }
 }
 
 pub fn send_goodbye(socket: net.Conn, reason: listener.EndReason) {

@@ -10,3 +10,4 @@ pub const room = room_celsius * degree
 
 pub type Temperature = Int where room <= it <= max_celsius * degree
 pub type Rate = Int where 1 <= it <= 9_999
+pub type Minutes = Int where it >= 0

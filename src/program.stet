@@ -1,0 +1,63 @@
+// A firing program, and the check that it suits a load.
+import ./clay { Piece }
+import ./units { Rate, Temperature, degree, max_celsius, room, room_celsius }
+
+const max_segments = 32
+
+pub type Celsius = Int where room_celsius < it <= max_celsius
+pub type HoldMinutes = Int where 0 <= it <= 24 * 60
+
+// A ramp up to a temperature, and then a hold there.
+pub data Segment { rate: Rate, celsius: Celsius, hold: HoldMinutes }
+
+pub fn Segment.target(self) -> Temperature { @celsius * degree }
+
+// Each segment ends hotter than the one before, so the last one's hold is at the peak.
+pub type Segments = List<Segment>
+  where 1 <= it.size <= max_segments and every i in 1..it.size { it[i - 1].celsius < it[i].celsius }
+
+pub data Program { segments: Segments }
+
+// Where a segment's ramp begins.
+pub fn Program.start_of(self, index: Size) -> Temperature {
+  require index < @segments.size
+
+  if index == 0 { room } else { @segments[index - 1].target() }
+}
+
+// How fast the program climbs through this temperature, or none if it goes no higher.
+pub fn Program.rate_at(self, temperature: Temperature) -> Rate? {
+  index = try @segments.find_where(segment => temperature < segment.target())
+  @segments[index].rate
+}
+
+// A limit never falls as the clay gets hotter, so a ramp is only compared with it at its start.
+pub fn Program.suits(self, pieces: [Piece]) -> Bool {
+  every index in 0..@segments.size {
+    pieces.all(piece => @segments[index].rate <= piece.limit_at(@start_of(index)))
+  }
+}
+
+// A program that suits a load is within every piece's limit at every temperature.
+pub proof fn suits_throughout(program: Program, pieces: [Piece], temperature: Temperature) {
+  require program.suits(pieces)
+
+  claim if program.rate_at(temperature) is some(rate) {
+    every piece in pieces { rate <= piece.limit_at(temperature) }
+  }
+}
+
+pub data TooFast { index: Size, limit: Rate }
+
+// Finds the first segment that's too fast for one of the pieces.
+pub fn Program.find_too_fast(self, pieces: [Piece]) -> TooFast? {
+  claim (result is none) == @suits(pieces)
+
+  for index, segment in @segments {
+    if clay.limit_at(pieces, @start_of(index)) is some(limit) and segment.rate > limit {
+      return TooFast { index, limit }
+    }
+  }
+
+  none
+}
