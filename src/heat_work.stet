@@ -21,7 +21,7 @@ pub fn per_minute(temperature: Temperature) -> Work {
 }
 
 // What a program would do in a kiln that followed it perfectly from room temperature.
-pub data Ideal { work: Work, minutes: Int }
+pub data Ideal { work: Work, minutes: Int } where work > 0
 
 pub fn ideal_for(program: Program) -> Ideal {
   var temperature: Temperature = room, work: Work = 0, minutes = 0

@@ -1,0 +1,131 @@
+// The controller for one firing. It follows the program, and stops on heat work and not on time.
+import server/store
+import ./chamber { Chamber, Temperatures }
+import ./heat_work { Ideal, Work }
+import ./program { Program, Segment }
+import ./units { Minutes, Temperature, degree }
+
+// No zone is heated to more than this above the coldest, so that a weak zone isn't left behind.
+const max_lead = 15 * degree
+
+// Twice the heat work is about one cone too much.
+const overfired_factor = 2
+
+const max_minutes_stuck = 12 * 60
+
+pub type Ending =
+  | matured    // Every zone has had the program's heat work.
+  | overfired  // A zone has had twice that.
+  | stalled    // The kiln has been stuck for too long.
+
+pub type Firing {
+  pub readonly program: Program,
+  pub readonly ideal: Ideal,
+  pub readonly index: Size = 0,           // of the current segment
+  pub readonly held: Minutes = 0,         // in the current segment's hold
+  pub readonly work: [Work; 3] = [0; 3],  // for each zone
+  pub readonly ending: Ending? = none,
+  minutes_stuck: Minutes = 0,
+} where index < program.segments.size
+  // A matured load has had its heat work in every zone, and not twice that in any.
+  claim if @ending is some(:matured) {
+    every work in @work { @ideal.work <= work and work / 2 < @ideal.work }
+  }
+
+  // A firing doesn't go on once every zone has had enough, or any has had twice that.
+  claim if @ending is none {
+    @work.any(work => work < @ideal.work) and @work.all(work => work / 2 < @ideal.work)
+  }
+
+  claim every method { @follows(old self) }
+
+pub Firing is store.Row
+
+pub fn Firing.new(program: Program) -> Firing {
+  Firing { program, ideal: heat_work.ideal_for(program) }
+}
+
+// Whether this is a later state of the same firing, with nothing lost, repeated or restarted.
+pub fn Firing.follows(self, earlier: Firing) -> Bool {
+  @program == earlier.program
+    and @ideal == earlier.ideal
+    and (every zone in 0..3 { @work[zone] >= earlier.work[zone] })
+    and (@index > earlier.index or (@index == earlier.index and @held >= earlier.held))
+    and (earlier.ending is none or @ending == earlier.ending)
+}
+
+pub fn Firing.is_running(self) -> Bool { @ending is none }
+
+fn Firing.segment(self) -> Segment { @program.segments[@index] }
+
+pub fn Firing.is_on_final_segment(self) -> Bool { @index == @program.segments.size - 1 }
+
+fn Firing.is_at_temperature(self, chamber: Chamber) -> Bool {
+  target = @segment().target()
+  chamber.hottest() >= target and chamber.coldest() >= target - max_lead
+}
+
+// Other holds count only their minutes at temperature. The final one lasts until the firing ends.
+pub fn Firing.is_holding(self, chamber: Chamber) -> Bool {
+  @is_at_temperature(chamber) or (@is_on_final_segment() and @held > 0)
+}
+
+// Where a zone should be in a minute. The rate goes by the zone's own temperature, and not by the
+// segment, so a zone that has fallen behind never hurries to catch up.
+fn Firing.setpoint(self, temperature: Temperature, coldest: Temperature) -> Temperature {
+  ceiling = min(@segment().target(), coldest + max_lead)
+  rate = @program.rate_at(temperature) else return ceiling
+  min(temperature + rate, ceiling)
+}
+
+// Runs the elements for one minute.
+pub fn Firing.heat(edit self, edit chamber: Chamber) {
+  require @is_running()
+
+  // No zone climbs faster than the program does at that zone's temperature.
+  claim every zone in 0..3 {
+    chamber.temperatures[zone] - (old chamber).temperatures[zone]
+      <= (@program.rate_at((old chamber).temperatures[zone]) else 0)
+  }
+
+  if @is_holding(chamber) { @held += 1 }
+  [top, middle, bottom] = chamber.temperatures
+  coldest = chamber.coldest()
+  setpoints: Temperatures = [
+    @setpoint(top, coldest),
+    @setpoint(middle, coldest),
+    @setpoint(bottom, coldest),
+  ]
+  chamber.pass_minute(setpoints)
+
+  // A kiln that's slow but still climbing isn't stuck.
+  fell_short = any zone in 0..3 { chamber.temperatures[zone] < setpoints[zone] }
+  if fell_short and chamber.coldest() <= coldest { @minutes_stuck += 1 }
+
+  is_complete = @is_at_temperature(chamber) and @held >= @segment().hold
+  if is_complete and not @is_on_final_segment() {
+    @index += 1
+    @held = 0
+  }
+
+  @measure(chamber)
+}
+
+// Adds a minute's heat work, and ends the firing if it's time to.
+fn Firing.measure(edit self, chamber: Chamber) {
+  require @is_running()
+
+  for zone in 0..3 {
+    @work[zone] += heat_work.per_minute(chamber.temperatures[zone])
+  }
+
+  @ending = if @work.any(work => work / overfired_factor >= @ideal.work) {
+    :overfired
+  } else if @work.all(work => work >= @ideal.work) {
+    :matured
+  } else if @minutes_stuck >= max_minutes_stuck {
+    :stalled
+  } else {
+    none
+  }
+}
