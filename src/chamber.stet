@@ -34,6 +34,8 @@ pub fn Chamber.hottest(self) -> Temperature {
 
 pub fn Chamber.is_cool(self) -> Bool { @hottest() <= cool_enough }
 
+pub fn Chamber.is_at_room_temperature(self) -> Bool { @hottest() == room }
+
 pub fn Chamber.weak_zones(self) -> List<Zone> {
   Zone.all.filter(zone => @strengths[Int(zone)] < weak_below)
 }

@@ -2,6 +2,7 @@
 import ./clay
 import ./kiln { Kiln }
 import ./protocol { Command, Query }
+import ./status
 import ./units { room }
 
 pub fn run(edit kiln: Kiln, command: Command) -> Text {
@@ -12,11 +13,24 @@ pub fn run(edit kiln: Kiln, command: Command) -> Text {
       limit = clay.limit_at(kiln.pieces, clay.dry_from) else panic("a piece was just added")
       "OK pieces={kiln.pieces.size} drying_limit={drying_limit} limit={limit}"
     }
+    :fire(program) => {
+      kiln.fire(program)
+      "OK"
+    }
+    :set_strength(zone, strength) => {
+      kiln.set_strength(zone, strength)
+      "OK"
+    }
+    :advance(minutes) => {
+      kiln.advance(minutes)
+      "OK minute={kiln.minute}"
+    }
   }
 }
 
 pub fn answer(kiln: Kiln, query: Query) -> Text {
   match query {
+    :status => "OK {status.describe(kiln)}"
     :check(program) => {
       kiln.check_program(program)
       "OK"

@@ -21,6 +21,21 @@ fn loaded_kiln() -> Kiln {
   kiln
 }
 
+fn Kiln.send_all(edit self, lines: [Str]) {
+  for line in lines { expect @send(line).starts_with("OK") }
+}
+
+// Returns the named fields of the status, in the status's own order.
+fn Kiln.show(edit self, names: [Str]) -> Text {
+  @send("STATUS").words().filter(field => names.has(field.cut('=').0)).join(" ")
+}
+
+fn kiln_firing_for(minutes: Int) -> Kiln {
+  var kiln = loaded_kiln()
+  kiln.send_all(["FIRE {glaze}", "ADVANCE {minutes}"])
+  kiln
+}
+
 test "a program is checked against the pieces that have been entered" {
   var kiln = Kiln()
   expect kiln.send("CHECK {glaze}") == "ERR empty"
@@ -34,4 +49,39 @@ test "the kiln holds 500 pieces" {
   var kiln = Kiln()
   for _ in 0..500 { expect kiln.send("PIECE 5 dry").starts_with("OK") }
   expect kiln.send("PIECE 5 dry") == "ERR full"
+}
+
+test "a program that's too fast isn't fired" {
+  var kiln = loaded_kiln()
+  expect kiln.send("FIRE 100:1000:0") == "ERR too_fast segment=1 limit=62"
+  kiln.send_all(["ADVANCE 60"])
+  expect kiln.show(["state", "zones"]) == "state=loading zones=20.0,20.0,20.0"
+}
+
+test "a firing ramps, holds and cools" {
+  var kiln = loaded_kiln()
+  kiln.send_all(["FIRE {glaze}"])
+  for (minutes, expected) in [
+    (50, "state=ramping zones=70.0,70.0,70.0 segment=1/3 held=0 work=0,0,0"),
+    (60, "state=holding zones=120.0,120.0,120.0 segment=1/3 held=10 work=0,0,0"),
+    (21, "state=ramping zones=122.5,122.5,122.5 segment=2/3 held=0 work=0,0,0"),
+    (519, "state=holding zones=1220.0,1220.0,1220.0 segment=3/3 held=20 work=70,70,70"),
+    (20, "state=cooling zones=1220.0,1220.0,1220.0 segment=3/3 held=40 work=100,100,100"),
+    (1_000_000, "state=cooled zones=20.0,20.0,20.0 segment=3/3 held=40 work=100,100,100"),
+  ] {
+    kiln.send_all(["ADVANCE {minutes}"])
+    expect kiln.show(["state", "zones", "segment", "held", "work"]) == expected
+  }
+}
+
+test "a load that's been fired can't be added to or fired again" {
+  var kiln = kiln_firing_for(each(1, 700, 5_000))
+  expect kiln.send(each("PIECE 50 damp", "FIRE 60:600:0", "CHECK 60:600:0")) == "ERR in_use"
+}
+
+test "weak elements are reported" {
+  var kiln = kiln_firing_for(10)
+  expect kiln.show(["elements", "weak"]) == "elements=100,100,100 weak=none"
+  kiln.send_all(["ELEMENT top 79", "ELEMENT middle 80", "ELEMENT bottom 5"])
+  expect kiln.show(["elements", "weak"]) == "elements=79,80,5 weak=top,bottom"
 }

@@ -1,27 +1,88 @@
 // The whole kiln. Other modules can't write its fields, so these methods are all that can happen
 // to it.
 import server/store
+import ./chamber { Chamber, Strength, Zone, elements_off }
 import ./clay { Piece }
-import ./program { Program }
+import ./firing { Firing }
+import ./program { Program, suits_throughout }
 import ./refusal { Refusal }
+import ./units { Minutes }
 
 const max_pieces = 500
 
-pub type Kiln { pub readonly pieces: List<Piece> = [] }
+pub type Kiln {
+  pub readonly minute: Minutes = 0,  // the kiln's own clock
+  pub readonly chamber: Chamber = Chamber {},
+  pub readonly pieces: List<Piece> = [],
+  pub readonly firing: Firing? = none,  // This is kept after it ends, until the load is taken out.
+}
+  // No load is ever fired by a program that's too fast for one of its pieces.
+  claim if @firing is some(firing) { firing.program.suits(@pieces) }
 
 pub Kiln is store.Row
 
 pub fn Kiln.new() -> Kiln { Kiln {} }
 
+pub fn Kiln.is_firing(self) -> Bool { @firing is some(firing) and firing.is_running() }
+
+// ## The load
+
 pub fn Kiln.add_piece(edit self, piece: Piece) {
+  if @firing is not none { fail Refusal.in_use }
   if @pieces.size >= max_pieces { fail Refusal.full }
   @pieces.push(piece)
 }
 
 // Fails unless the program may be used on this load.
 pub fn Kiln.check_program(self, program: Program) {
-  claim succeeds == (@pieces.size > 0 and program.suits(@pieces))
+  claim succeeds == (@firing is none and @pieces.size > 0 and program.suits(@pieces))
 
+  if @firing is not none { fail Refusal.in_use }
   if @pieces.is_empty() { fail Refusal.empty }
   if program.find_too_fast(@pieces) is some(fault) { fail Refusal.too_fast(fault) }
+}
+
+pub fn Kiln.fire(edit self, program: Program) {
+  @check_program(program)
+  @firing = Firing(program)
+}
+
+// ## The simulation
+
+pub fn Kiln.set_strength(edit self, zone: Zone, strength: Strength) {
+  @chamber.strengths[Int(zone)] = strength
+}
+
+pub fn Kiln.advance(edit self, minutes: Minutes) {
+  for _ in 0..minutes {
+    // Nothing more can happen in a cold, idle kiln, so a long wait costs no more than a firing.
+    if not @is_firing() and @chamber.is_at_room_temperature() { break }
+    @pass_minute()
+  }
+
+  @minute += minutes
+}
+
+fn Kiln.pass_minute(edit self) {
+  // No piece is heated faster than its limit, whichever zone it's in.
+  spec before = old @chamber.temperatures
+  claim every zone in 0..3 {
+    every piece in @pieces {
+      @chamber.temperatures[zone] - before[zone] <= piece.limit_at(before[zone])
+    }
+  }
+
+  // Without a running firing, nothing gets hotter.
+  claim if not (old self).is_firing() {
+    every zone in 0..3 { @chamber.temperatures[zone] <= before[zone] }
+  }
+
+  if edit @firing is some(firing) and firing.is_running() {
+    proof suits_throughout(firing.program, @pieces, @chamber.temperatures[0])
+    proof suits_throughout(firing.program, @pieces, @chamber.temperatures[1])
+    proof suits_throughout(firing.program, @pieces, @chamber.temperatures[2])
+    firing.heat(edit @chamber)
+  } else {
+    @chamber.pass_minute(elements_off)
+  }
 }

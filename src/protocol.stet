@@ -1,14 +1,18 @@
 // Parses a line into a request. README.md describes the protocol.
+import ./chamber { Strength, Zone }
 import ./clay { Millimeters, Moisture, Piece }
 import ./program { Celsius, HoldMinutes, Program, Segment, Segments }
 import ./refusal { Refusal }
 import ./units { Rate }
 
+// The longest program fires and cools in about 90 days.
+type Wait = Int where 1 <= it <= 1_000_000
+
 pub type Request = command(Command) | query(Query)
 
 // A command may change the kiln, and a query only reads it.
-pub type Command = add_piece(Piece)
-pub type Query = check(Program)
+pub type Command = add_piece(Piece) | fire(Program) | set_strength(Zone, Strength) | advance(Wait)
+pub type Query = check(Program) | status
 
 pub fn parse(line: [u8]) -> Request fails Refusal {
   text = line.utf8() else fail Refusal.unknown_command
@@ -18,10 +22,28 @@ pub fn parse(line: [u8]) -> Request fails Refusal {
   request: Request? = match verb {
     "PIECE" => parse_piece(arguments).map(piece => :command(:add_piece(piece)))
     "CHECK" => parse_program(arguments).map(program => :query(:check(program)))
+    "FIRE" => parse_program(arguments).map(program => :command(:fire(program)))
+    "STATUS" => bare(arguments, :query(:status))
+    "ELEMENT" => parse_element(arguments)
+    "ADVANCE" => parse_advance(arguments)
     else => fail Refusal.unknown_command
   }
 
   request else fail Refusal.bad_arguments
+}
+
+fn bare(arguments: [Str], request: Request) -> Request? {
+  if arguments.is_empty() { request } else { none }
+}
+
+fn parse_element(arguments: [Str]) -> Request? {
+  [zone, strength] = arguments else return none
+  :command(:set_strength(try Zone.from_name(zone), try Strength.of(try strength.parse_digits(10))))
+}
+
+fn parse_advance(arguments: [Str]) -> Request? {
+  [minutes] = arguments else return none
+  :command(:advance(try Wait.of(try minutes.parse_digits(10))))
 }
 
 fn parse_piece(arguments: [Str]) -> Piece? {

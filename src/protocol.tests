@@ -35,3 +35,15 @@ test "a program has at most 32 segments" {
   expect parse("CHECK {segments[..32].join(" ")}") is :query(_)
   expect parse("CHECK {segments.join(" ")}") fails :bad_arguments
 }
+
+test "the other commands check their arguments" {
+  line = each(
+    "STATUS now",
+    "ADVANCE",
+    "ADVANCE 0",
+    "ADVANCE 1000001",
+    "ELEMENT side 50",
+    "ELEMENT top 101",
+  )
+  expect parse(line) fails :bad_arguments
+}

@@ -7,6 +7,7 @@ pub type Refusal =
   | full   // The kiln has no room for another piece.
   | empty  // No piece has been entered, so there's no limit to check a program against.
   | too_fast(TooFast)
+  | in_use  // A load has been fired, or is being fired, and is still in the kiln.
 
 // The words that follow "ERR" in the reply.
 pub fn Refusal.words(self) -> Text {
@@ -14,6 +15,7 @@ pub fn Refusal.words(self) -> Text {
     :unknown_command => "unknown_command"
     :bad_arguments => "bad_arguments"
     :full => "full"
+    :in_use => "in_use"
     :empty => "empty"
     :too_fast(fault) => "too_fast segment={fault.index + 1} limit={fault.limit}"
   }

@@ -1,0 +1,47 @@
+// Describes the kiln in one line, so that all of a poll's figures are from the same minute.
+import ./firing { Firing }
+import ./kiln { Kiln }
+import ./units { Temperature, degree }
+
+pub fn describe(kiln: Kiln) -> Text {
+  var fields: List<Text> = [
+    "minute={kiln.minute}",
+    "state={state_name(kiln)}",
+    "pieces={kiln.pieces.size}",
+    "zones={kiln.chamber.temperatures.map(celsius).join(",")}",
+    "elements={kiln.chamber.strengths.map(strength => "{strength}").join(",")}",
+    "weak={weak_names(kiln)}",
+  ]
+  if kiln.firing is some(firing) { fields.append(firing_fields(firing)) }
+  fields.join(" ")
+}
+
+fn state_name(kiln: Kiln) -> Str {
+  firing = kiln.firing else return "loading"
+  if not firing.is_running() {
+    return if kiln.chamber.is_cool() { "cooled" } else { "cooling" }
+  }
+
+  if firing.is_holding(kiln.chamber) { "holding" } else { "ramping" }
+}
+
+// This rounds up, so a zone that reads 50.0 is cool.
+fn celsius(temperature: Temperature) -> Text {
+  tenths = (temperature * 10).ceil_div(degree)
+  "{tenths / 10}.{tenths % 10}"
+}
+
+fn weak_names(kiln: Kiln) -> Text {
+  zones = kiln.chamber.weak_zones()
+  if zones.is_empty() { "none" } else { zones.map(zone => "{zone.name}").join(",") }
+}
+
+fn firing_fields(firing: Firing) -> List<Text> {
+  // These round down, so a zone that reads 100 has had all of its heat work.
+  percentages = firing.work.map(work => "{work * 100 / firing.ideal.work}")
+  [
+    "segment={firing.index + 1}/{firing.program.segments.size}",
+    "held={firing.held}",
+    "work={percentages.join(",")}",
+  ]
+}
