@@ -17,6 +17,14 @@ pub fn run(edit kiln: Kiln, command: Command) -> Text {
       kiln.fire(program)
       "OK"
     }
+    :stop => {
+      kiln.stop()
+      "OK"
+    }
+    :open => {
+      kiln.open()
+      "OK"
+    }
     :set_strength(zone, strength) => {
       kiln.set_strength(zone, strength)
       "OK"

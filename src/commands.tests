@@ -85,3 +85,38 @@ test "weak elements are reported" {
   kiln.send_all(["ELEMENT top 79", "ELEMENT middle 80", "ELEMENT bottom 5"])
   expect kiln.show(["elements", "weak"]) == "elements=79,80,5 weak=top,bottom"
 }
+
+test "the lid is latched from the start of a firing, while the kiln is still cold" {
+  var kiln = kiln_firing_for(1)
+  expect kiln.send("OPEN") == "ERR latched"
+  kiln.send_all(["STOP", "OPEN"])
+}
+
+test "the lid stays latched until the last zone is cool" {
+  var kiln = kiln_firing_for(1_700)
+  expect kiln.chamber.coldest() < 50 * 60
+  while kiln.chamber.temperatures.any(temperature => temperature > 50 * 60) {
+    expect kiln.send("OPEN") == "ERR latched"
+    expect kiln.show(["state", "lid"]) == "state=cooling lid=latched"
+    kiln.send_all(["ADVANCE 1"])
+  }
+
+  expect kiln.show(["state", "lid"]) == "state=cooled lid=unlatched"
+  kiln.send_all(["OPEN"])
+  expect kiln.show(["state", "pieces", "work"]) == "state=loading pieces=0"
+}
+
+test "stopping turns the elements off, and leaves a hot kiln latched" {
+  var kiln = kiln_firing_for(650)
+  kiln.send_all(["STOP", "ADVANCE 1"])
+  expect kiln.show(["state", "lid", "zones", "work"])
+    == "state=cooling lid=latched zones=1215.7,1216.3,1216.0 work=70,70,70"
+  expect kiln.send("STOP") == "ERR not_firing"
+}
+
+test "opening the kiln before a firing takes the pieces out" {
+  var kiln = loaded_kiln()
+  expect kiln.send("STOP") == "ERR not_firing"
+  kiln.send_all(["OPEN"])
+  expect kiln.send("FIRE {glaze}") == "ERR empty"
+}

@@ -17,6 +17,7 @@ pub type Ending =
   | matured    // Every zone has had the program's heat work.
   | overfired  // A zone has had twice that.
   | stalled    // The kiln has been stuck for too long.
+  | stopped    // A caller ended it.
 
 pub type Firing {
   pub readonly program: Program,
@@ -109,6 +110,12 @@ pub fn Firing.heat(edit self, edit chamber: Chamber) {
   }
 
   @measure(chamber)
+}
+
+pub fn Firing.stop(edit self) {
+  require @is_running()
+
+  @ending = :stopped
 }
 
 // Adds a minute's heat work, and ends the firing if it's time to.

@@ -6,7 +6,7 @@ import ./clay { Piece }
 import ./firing { Firing }
 import ./program { Program, suits_throughout }
 import ./refusal { Refusal }
-import ./units { Minutes }
+import ./units { Minutes, degree }
 
 const max_pieces = 500
 
@@ -18,6 +18,16 @@ pub type Kiln {
 }
   // No load is ever fired by a program that's too fast for one of its pieces.
   claim if @firing is some(firing) { firing.program.suits(@pieces) }
+
+  // While the kiln is open for loading, no zone is above 50 degrees.
+  claim if @firing is none {
+    every temperature in @chamber.temperatures { temperature <= 50 * degree }
+  }
+
+  // Until the load is taken out, nothing replaces its firing or sets it back.
+  claim every method except [open] {
+    if (old self).firing is some(earlier) { @firing is some(later) and later.follows(earlier) }
+  }
 
 pub Kiln is store.Row
 
@@ -45,6 +55,31 @@ pub fn Kiln.check_program(self, program: Program) {
 pub fn Kiln.fire(edit self, program: Program) {
   @check_program(program)
   @firing = Firing(program)
+}
+
+pub fn Kiln.stop(edit self) {
+  edit firing = @firing else fail Refusal.not_firing
+  if not firing.is_running() { fail Refusal.not_firing }
+  firing.stop()
+}
+
+// ## The lid
+
+pub fn Kiln.is_latched(self) -> Bool {
+  claim result
+    == (@is_firing() or any temperature in @chamber.temperatures { temperature > 50 * degree })
+
+  @is_firing() or not @chamber.is_cool()
+}
+
+// Opens the lid, and takes everything out.
+pub fn Kiln.open(edit self) {
+  claim fails == (old self).is_latched()
+  claim if fails { identical(self, old self) }
+
+  if @is_latched() { fail Refusal.latched }
+  @firing = none
+  @pieces = []
 }
 
 // ## The simulation

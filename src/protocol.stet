@@ -11,7 +11,14 @@ type Wait = Int where 1 <= it <= 1_000_000
 pub type Request = command(Command) | query(Query)
 
 // A command may change the kiln, and a query only reads it.
-pub type Command = add_piece(Piece) | fire(Program) | set_strength(Zone, Strength) | advance(Wait)
+pub type Command =
+  | add_piece(Piece)
+  | fire(Program)
+  | stop
+  | open
+  | set_strength(Zone, Strength)
+  | advance(Wait)
+
 pub type Query = check(Program) | status
 
 pub fn parse(line: [u8]) -> Request fails Refusal {
@@ -23,6 +30,8 @@ pub fn parse(line: [u8]) -> Request fails Refusal {
     "PIECE" => parse_piece(arguments).map(piece => :command(:add_piece(piece)))
     "CHECK" => parse_program(arguments).map(program => :query(:check(program)))
     "FIRE" => parse_program(arguments).map(program => :command(:fire(program)))
+    "STOP" => bare(arguments, :command(:stop))
+    "OPEN" => bare(arguments, :command(:open))
     "STATUS" => bare(arguments, :query(:status))
     "ELEMENT" => parse_element(arguments)
     "ADVANCE" => parse_advance(arguments)

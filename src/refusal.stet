@@ -8,6 +8,8 @@ pub type Refusal =
   | empty  // No piece has been entered, so there's no limit to check a program against.
   | too_fast(TooFast)
   | in_use  // A load has been fired, or is being fired, and is still in the kiln.
+  | not_firing
+  | latched  // A firing is running, or a zone is still hot.
 
 // The words that follow "ERR" in the reply.
 pub fn Refusal.words(self) -> Text {
@@ -16,6 +18,8 @@ pub fn Refusal.words(self) -> Text {
     :bad_arguments => "bad_arguments"
     :full => "full"
     :in_use => "in_use"
+    :not_firing => "not_firing"
+    :latched => "latched"
     :empty => "empty"
     :too_fast(fault) => "too_fast segment={fault.index + 1} limit={fault.limit}"
   }

@@ -7,6 +7,7 @@ pub fn describe(kiln: Kiln) -> Text {
   var fields: List<Text> = [
     "minute={kiln.minute}",
     "state={state_name(kiln)}",
+    "lid={if kiln.is_latched() { "latched" } else { "unlatched" }}",
     "pieces={kiln.pieces.size}",
     "zones={kiln.chamber.temperatures.map(celsius).join(",")}",
     "elements={kiln.chamber.strengths.map(strength => "{strength}").join(",")}",
