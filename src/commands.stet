@@ -14,8 +14,8 @@ pub fn run(edit kiln: Kiln, command: Command) -> Text {
       "OK pieces={kiln.pieces.size} drying_limit={drying_limit} limit={limit}"
     }
     :fire(program) => {
-      kiln.fire(program)
-      "OK"
+      expected = kiln.fire(program)
+      "OK {status.times(kiln, expected)}"
     }
     :stop => {
       kiln.stop()
@@ -39,9 +39,6 @@ pub fn run(edit kiln: Kiln, command: Command) -> Text {
 pub fn answer(kiln: Kiln, query: Query) -> Text {
   match query {
     :status => "OK {status.describe(kiln)}"
-    :check(program) => {
-      kiln.check_program(program)
-      "OK"
-    }
+    :check(program) => "OK {status.times(kiln, kiln.check_program(program))}"
   }
 }

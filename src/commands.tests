@@ -40,7 +40,7 @@ test "a program is checked against the pieces that have been entered" {
   var kiln = Kiln()
   expect kiln.send("CHECK {glaze}") == "ERR empty"
   kiln = loaded_kiln()
-  expect kiln.send("CHECK {glaze}") == "OK"
+  expect kiln.send("CHECK {glaze}") == "OK ends_at=670 opens_at=1823"
   _ = kiln.send("PIECE 20 dry")
   expect kiln.send("CHECK {glaze}") == "ERR too_fast segment=2 limit=75"
 }
@@ -119,4 +119,34 @@ test "opening the kiln before a firing takes the pieces out" {
   expect kiln.send("STOP") == "ERR not_firing"
   kiln.send_all(["OPEN"])
   expect kiln.send("FIRE {glaze}") == "ERR empty"
+}
+
+test "the lid unlatches at the minute that was forecast" {
+  var kiln = loaded_kiln()
+  kiln.send_all(["ADVANCE 100"])
+  expect kiln.send("FIRE {glaze}") == "OK ends_at=770 opens_at=1923"
+  kiln.send_all(["ADVANCE 1822"])
+  expect kiln.show(["minute", "lid", "ends_at", "opens_at"])
+    == "minute=1922 lid=latched opens_at=1923"
+  kiln.send_all(["ADVANCE 1", "OPEN"])
+}
+
+test "the forecast follows an element as it weakens and is repaired" {
+  var kiln = kiln_firing_for(10)
+  for (strength, expected) in [
+    (72, "outcome=matured final_hold=53/40"),
+    (63, "outcome=matured final_hold=23/40"),
+    (40, "outcome=stalled final_hold=0/40"),
+    (100, "outcome=matured final_hold=40/40"),
+  ] {
+    kiln.send_all(["ELEMENT bottom {strength}"])
+    expect kiln.show(["outcome", "final_hold"]) == expected
+  }
+}
+
+test "a firing that the elements couldn't finish isn't started" {
+  var kiln = loaded_kiln()
+  kiln.send_all(["ELEMENT top 40"])
+  expect kiln.send("{each("CHECK", "FIRE")} {glaze}") == "ERR cannot_finish outcome=stalled"
+  kiln.send_all(["FIRE 60:600:10"])
 }

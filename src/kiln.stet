@@ -4,6 +4,7 @@ import server/store
 import ./chamber { Chamber, Strength, Zone, elements_off }
 import ./clay { Piece }
 import ./firing { Firing }
+import ./forecast { Forecast }
 import ./program { Program, suits_throughout }
 import ./refusal { Refusal }
 import ./units { Minutes, degree }
@@ -43,18 +44,25 @@ pub fn Kiln.add_piece(edit self, piece: Piece) {
   @pieces.push(piece)
 }
 
-// Fails unless the program may be used on this load.
-pub fn Kiln.check_program(self, program: Program) {
-  claim succeeds == (@firing is none and @pieces.size > 0 and program.suits(@pieces))
+// Says how the program would go, or fails if it may not be used on this load.
+pub fn Kiln.check_program(self, program: Program) -> Forecast {
+  // A loaded kiln says "too fast" to just the programs that are.
+  claim if @firing is none and @pieces.size > 0 {
+    (fails :too_fast(_)) == not program.suits(@pieces)
+  }
 
   if @firing is not none { fail Refusal.in_use }
   if @pieces.is_empty() { fail Refusal.empty }
   if program.find_too_fast(@pieces) is some(fault) { fail Refusal.too_fast(fault) }
+  expected = forecast.of(Firing(program), @chamber)
+  if expected.ending is not :matured { fail Refusal.cannot_finish(expected.ending) }
+  expected
 }
 
-pub fn Kiln.fire(edit self, program: Program) {
-  @check_program(program)
+pub fn Kiln.fire(edit self, program: Program) -> Forecast {
+  expected = @check_program(program)
   @firing = Firing(program)
+  expected
 }
 
 pub fn Kiln.stop(edit self) {

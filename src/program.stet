@@ -18,6 +18,8 @@ pub type Segments = List<Segment>
 
 pub data Program { segments: Segments }
 
+pub fn Program.final_hold(self) -> HoldMinutes { @segments[@segments.size - 1].hold }
+
 // Where a segment's ramp begins.
 pub fn Program.start_of(self, index: Size) -> Temperature {
   require index < @segments.size

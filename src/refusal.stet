@@ -1,4 +1,5 @@
 // Why a request was refused. A refused request changes nothing.
+import ./firing { Ending }
 import ./program { TooFast }
 
 pub type Refusal =
@@ -7,7 +8,8 @@ pub type Refusal =
   | full   // The kiln has no room for another piece.
   | empty  // No piece has been entered, so there's no limit to check a program against.
   | too_fast(TooFast)
-  | in_use  // A load has been fired, or is being fired, and is still in the kiln.
+  | cannot_finish(Ending)  // The firing would end in this way, and not mature.
+  | in_use                 // A load has been fired, or is being fired, and is still in the kiln.
   | not_firing
   | latched  // A firing is running, or a zone is still hot.
 
@@ -20,6 +22,7 @@ pub fn Refusal.words(self) -> Text {
     :in_use => "in_use"
     :not_firing => "not_firing"
     :latched => "latched"
+    :cannot_finish(ending) => "cannot_finish outcome={ending.name}"
     :empty => "empty"
     :too_fast(fault) => "too_fast segment={fault.index + 1} limit={fault.limit}"
   }

@@ -4,7 +4,7 @@ import ./samples { glaze }
 fn kiln_after(minutes: Int) -> Kiln {
   var kiln = Kiln()
   kiln.add_piece(Piece { thickness: 5, moisture: :dry })
-  kiln.fire(glaze())
+  _ = kiln.fire(glaze())
   kiln.advance(minutes)
   kiln
 }

@@ -1,5 +1,6 @@
 // Describes the kiln in one line, so that all of a poll's figures are from the same minute.
 import ./firing { Firing }
+import ./forecast { Forecast }
 import ./kiln { Kiln }
 import ./units { Temperature, degree }
 
@@ -13,7 +14,11 @@ pub fn describe(kiln: Kiln) -> Text {
     "elements={kiln.chamber.strengths.map(strength => "{strength}").join(",")}",
     "weak={weak_names(kiln)}",
   ]
-  if kiln.firing is some(firing) { fields.append(firing_fields(firing)) }
+  if kiln.firing is some(firing) {
+    fields.append(firing_fields(firing))
+    fields.append(forecast_fields(kiln, firing))
+  }
+
   fields.join(" ")
 }
 
@@ -45,4 +50,19 @@ fn firing_fields(firing: Firing) -> List<Text> {
     "held={firing.held}",
     "work={percentages.join(",")}",
   ]
+}
+
+fn forecast_fields(kiln: Kiln, firing: Firing) -> List<Text> {
+  expected = forecast.of(firing, kiln.chamber)
+  [
+    "outcome={expected.ending.name}",
+    "final_hold={expected.final_hold}/{firing.program.final_hold()}",
+    times(kiln, expected),
+  ]
+}
+
+// Once the firing has ended, only the opening time is given.
+pub fn times(kiln: Kiln, expected: Forecast) -> Text {
+  opens = "opens_at={kiln.minute + expected.opens_in}"
+  if expected.ends_in == 0 { opens } else { "ends_at={kiln.minute + expected.ends_in} {opens}" }
 }
