@@ -29,6 +29,14 @@ pub fn run(edit kiln: Kiln, command: Command) -> Text {
       kiln.set_strength(zone, strength)
       "OK"
     }
+    :cut_power => {
+      kiln.cut_power()
+      "OK"
+    }
+    :restore_power => {
+      decision = kiln.restore_power() else return "OK"
+      "OK decision={decision.name}"
+    }
     :advance(minutes) => {
       kiln.advance(minutes)
       "OK minute={kiln.minute}"

@@ -150,3 +150,87 @@ test "a firing that the elements couldn't finish isn't started" {
   expect kiln.send("{each("CHECK", "FIRE")} {glaze}") == "ERR cannot_finish outcome=stalled"
   kiln.send_all(["FIRE 60:600:10"])
 }
+
+// ## Power cuts
+
+fn kiln_without_power(cut_at: Int, minutes: Int) -> Kiln {
+  var kiln = kiln_firing_for(cut_at)
+  kiln.send_all(["CUT", "ADVANCE {minutes}"])
+  kiln
+}
+
+test "after a short cut in the final hold, the load is reheated and finished" {
+  var kiln = kiln_without_power(cut_at: 650, minutes: 10)
+  expect kiln.show(["state", "power", "lid", "segment", "held"])
+    == "state=paused power=off lid=latched segment=3/3 held=20"
+  expect kiln.send("RESTORE") == "OK decision=resumed"
+  kiln.send_all(["ADVANCE 500"])
+  expect kiln.show(["state", "outcome", "last_cut", "decision"])
+    == "state=cooling outcome=matured last_cut=10 decision=resumed"
+  expect kiln.firing is some(firing) and firing.held > 40
+}
+
+test "a cut just before the peak adds heat work, so the final hold is shorter" {
+  var kiln = kiln_without_power(cut_at: 629, minutes: 30)
+  kiln.send_all(["RESTORE", "ADVANCE 500"])
+  expect kiln.firing is some(firing) and firing.ending == :matured and 0 < firing.held < 15
+}
+
+test "a load that matures while the power is off isn't heated again" {
+  var kiln = kiln_without_power(cut_at: 668, minutes: 600)
+  expect kiln.send("RESTORE") == "OK decision=finished"
+  expect kiln.show(["state", "outcome"]) == "state=cooling outcome=matured"
+}
+
+test "fused clay that has cooled below 573 degrees isn't reheated, and its heat work is kept" {
+  var kiln = kiln_without_power(cut_at: 650, minutes: 215)
+  expect kiln.chamber.coldest() >= 573 * 60
+  var sooner = copy kiln
+  expect sooner.send("RESTORE") == "OK decision=resumed"
+
+  kiln.send_all(["ADVANCE 1"])
+  expect kiln.send("RESTORE") == "OK decision=abandoned"
+  expect kiln.show(["state", "lid", "outcome"]) == "state=cooling lid=latched outcome=chilled"
+  expect kiln.show(["work"]) == sooner.show(["work"])
+}
+
+test "a cold kiln climbs back at each temperature's own rate, and doesn't repeat a hold" {
+  var kiln = kiln_without_power(cut_at: 300, minutes: 1_000_000)
+  expect kiln.send("OPEN") == "ERR latched"
+  expect kiln.send("RESTORE") == "OK decision=resumed"
+  kiln.send_all(["ADVANCE 100"])
+  expect kiln.show(["zones", "segment"]) == "zones=120.0,120.0,120.0 segment=2/3"
+  kiln.send_all(["ADVANCE 2"])
+  expect kiln.show(["zones", "segment"]) == "zones=125.0,125.0,125.0 segment=2/3"
+}
+
+test "an interrupted drying hold gets the rest of its minutes at temperature" {
+  var kiln = kiln_without_power(cut_at: 110, minutes: 1_000_000)
+  kiln.send_all(["RESTORE", "ADVANCE 119"])
+  expect kiln.show(["segment", "held"]) == "segment=1/3 held=29"
+  kiln.send_all(["ADVANCE 1"])
+  expect kiln.show(["segment", "held"]) == "segment=2/3 held=0"
+}
+
+test "a load isn't resumed if an element can no longer finish it" {
+  var kiln = kiln_without_power(cut_at: 400, minutes: 5)
+  kiln.send_all(["ELEMENT middle 30"])
+  expected = kiln.show(["outcome", "opens_at"])
+  expect expected.starts_with("outcome=abandoned ")
+  expect kiln.send("RESTORE") == "OK decision=abandoned"
+  expect kiln.show(["outcome", "opens_at"]) == expected
+}
+
+test "a second CUT or RESTORE changes nothing" {
+  var kiln = kiln_without_power(cut_at: 400, minutes: 5)
+  kiln.send_all(["CUT", "ADVANCE 5", "RESTORE"])
+  expect kiln.send("RESTORE") == "OK"
+  expect kiln.show(["last_cut"]) == "last_cut=10"
+}
+
+test "a cut outside a firing needs no decision, but a firing can't start during one" {
+  var kiln = kiln_without_power(cut_at: 700, minutes: 5_000)
+  expect kiln.send("RESTORE") == "OK"
+  kiln.send_all(["CUT", "OPEN", "PIECE 5 dry"])
+  expect kiln.send("FIRE {glaze}") == "ERR no_power"
+}

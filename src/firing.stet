@@ -1,9 +1,9 @@
 // The controller for one firing. It follows the program, and stops on heat work and not on time.
 import server/store
-import ./chamber { Chamber, Temperatures }
+import ./chamber { Chamber, Temperatures, elements_off }
 import ./heat_work { Ideal, Work }
 import ./program { Program, Segment }
-import ./units { Minutes, Temperature, degree }
+import ./units { Minutes, Temperature, degree, room }
 
 // No zone is heated to more than this above the coldest, so that a weak zone isn't left behind.
 const max_lead = 15 * degree
@@ -13,10 +13,16 @@ const overfired_factor = 2
 
 const max_minutes_stuck = 12 * 60
 
+// Clay that has begun to fuse may crack if it's heated through the quartz inversion again.
+const fusing = 800 * degree
+const quartz_inversion = 573 * degree
+
 pub type Ending =
   | matured    // Every zone has had the program's heat work.
   | overfired  // A zone has had twice that.
   | stalled    // The kiln has been stuck for too long.
+  | chilled    // The clay began to fuse, and then cooled too far to be reheated.
+  | abandoned  // When the power came back, the elements couldn't have finished the load.
   | stopped    // A caller ended it.
 
 pub type Firing {
@@ -27,6 +33,7 @@ pub type Firing {
   pub readonly work: [Work; 3] = [0; 3],  // for each zone
   pub readonly ending: Ending? = none,
   minutes_stuck: Minutes = 0,
+  peak: Temperature = room,  // the hottest that any zone has been
 } where index < program.segments.size
   // A matured load has had its heat work in every zone, and not twice that in any.
   claim if @ending is some(:matured) {
@@ -112,10 +119,27 @@ pub fn Firing.heat(edit self, edit chamber: Chamber) {
   @measure(chamber)
 }
 
+// Lets one minute pass without power.
+pub fn Firing.coast(edit self, edit chamber: Chamber) {
+  require @is_running()
+
+  // A minute without power doesn't use up any of the program.
+  claim @index == old @index and @held == old @held
+
+  chamber.pass_minute(elements_off)
+  @measure(chamber)
+}
+
 pub fn Firing.stop(edit self) {
   require @is_running()
 
   @ending = :stopped
+}
+
+pub fn Firing.abandon(edit self) {
+  require @is_running()
+
+  @ending = :abandoned
 }
 
 // Adds a minute's heat work, and ends the firing if it's time to.
@@ -126,10 +150,13 @@ fn Firing.measure(edit self, chamber: Chamber) {
     @work[zone] += heat_work.per_minute(chamber.temperatures[zone])
   }
 
+  @peak = max(@peak, chamber.hottest())
   @ending = if @work.any(work => work / overfired_factor >= @ideal.work) {
     :overfired
   } else if @work.all(work => work >= @ideal.work) {
     :matured
+  } else if @peak >= fusing and chamber.coldest() < quartz_inversion {
+    :chilled
   } else if @minutes_stuck >= max_minutes_stuck {
     :stalled
   } else {

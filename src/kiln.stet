@@ -11,11 +11,20 @@ import ./units { Minutes, degree }
 
 const max_pieces = 500
 
+data Outage { since: Minutes, interrupted_firing: Bool }
+
+pub type Decision = resumed | finished | abandoned
+
+// A power cut that interrupted a firing, and what the controller decided when it was over.
+pub data Recovery { minutes: Minutes, decision: Decision }
+
 pub type Kiln {
   pub readonly minute: Minutes = 0,  // the kiln's own clock
   pub readonly chamber: Chamber = Chamber {},
   pub readonly pieces: List<Piece> = [],
   pub readonly firing: Firing? = none,  // This is kept after it ends, until the load is taken out.
+  pub readonly last_recovery: Recovery? = none,
+  outage: Outage? = none,
 }
   // No load is ever fired by a program that's too fast for one of its pieces.
   claim if @firing is some(firing) { firing.program.suits(@pieces) }
@@ -35,6 +44,13 @@ pub Kiln is store.Row
 pub fn Kiln.new() -> Kiln { Kiln {} }
 
 pub fn Kiln.is_firing(self) -> Bool { @firing is some(firing) and firing.is_running() }
+
+// During a power cut, this supposes that the power comes back now.
+pub fn Kiln.forecast(self) -> Forecast? {
+  var restored = copy self
+  _ = restored.restore_power()
+  forecast.of(try restored.firing, restored.chamber)
+}
 
 // ## The load
 
@@ -61,6 +77,7 @@ pub fn Kiln.check_program(self, program: Program) -> Forecast {
 
 pub fn Kiln.fire(edit self, program: Program) -> Forecast {
   expected = @check_program(program)
+  if not @has_power() { fail Refusal.no_power }
   @firing = Firing(program)
   expected
 }
@@ -88,6 +105,36 @@ pub fn Kiln.open(edit self) {
   if @is_latched() { fail Refusal.latched }
   @firing = none
   @pieces = []
+  @last_recovery = none
+}
+
+// ## Power
+
+pub fn Kiln.has_power(self) -> Bool { @outage is none }
+
+pub fn Kiln.cut_power(edit self) {
+  if @has_power() {
+    @outage = Outage { since: @minute, interrupted_firing: @is_firing() }
+  }
+}
+
+// Returns the decision, if there was a firing to decide about.
+pub fn Kiln.restore_power(edit self) -> Decision? {
+  outage = try @outage.take()
+  if not outage.interrupted_firing { return none }
+  edit firing = @firing else return none
+  if firing.is_running() and forecast.of(firing, @chamber).ending is not :matured {
+    firing.abandon()
+  }
+
+  decision: Decision = match firing.ending {
+    none => :resumed
+    some(:matured) => :finished
+    some(:overfired | :stalled | :chilled | :abandoned | :stopped) => :abandoned
+  }
+
+  @last_recovery = Recovery { minutes: @minute - outage.since, decision }
+  decision
 }
 
 // ## The simulation
@@ -115,12 +162,13 @@ fn Kiln.pass_minute(edit self) {
     }
   }
 
-  // Without a running firing, nothing gets hotter.
-  claim if not (old self).is_firing() {
+  // Without power, or without a running firing, nothing gets hotter.
+  claim if not ((old self).is_firing() and @has_power()) {
     every zone in 0..3 { @chamber.temperatures[zone] <= before[zone] }
   }
 
   if edit @firing is some(firing) and firing.is_running() {
+    if @outage is not none { return firing.coast(edit @chamber) }
     proof suits_throughout(firing.program, @pieces, @chamber.temperatures[0])
     proof suits_throughout(firing.program, @pieces, @chamber.temperatures[1])
     proof suits_throughout(firing.program, @pieces, @chamber.temperatures[2])

@@ -17,6 +17,8 @@ pub type Command =
   | stop
   | open
   | set_strength(Zone, Strength)
+  | cut_power
+  | restore_power
   | advance(Wait)
 
 pub type Query = check(Program) | status
@@ -33,6 +35,8 @@ pub fn parse(line: [u8]) -> Request fails Refusal {
     "STOP" => bare(arguments, :command(:stop))
     "OPEN" => bare(arguments, :command(:open))
     "STATUS" => bare(arguments, :query(:status))
+    "CUT" => bare(arguments, :command(:cut_power))
+    "RESTORE" => bare(arguments, :command(:restore_power))
     "ELEMENT" => parse_element(arguments)
     "ADVANCE" => parse_advance(arguments)
     else => fail Refusal.unknown_command

@@ -11,6 +11,7 @@ pub type Refusal =
   | cannot_finish(Ending)  // The firing would end in this way, and not mature.
   | in_use                 // A load has been fired, or is being fired, and is still in the kiln.
   | not_firing
+  | no_power
   | latched  // A firing is running, or a zone is still hot.
 
 // The words that follow "ERR" in the reply.
@@ -23,6 +24,7 @@ pub fn Refusal.words(self) -> Text {
     :not_firing => "not_firing"
     :latched => "latched"
     :cannot_finish(ending) => "cannot_finish outcome={ending.name}"
+    :no_power => "no_power"
     :empty => "empty"
     :too_fast(fault) => "too_fast segment={fault.index + 1} limit={fault.limit}"
   }

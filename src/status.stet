@@ -8,6 +8,7 @@ pub fn describe(kiln: Kiln) -> Text {
   var fields: List<Text> = [
     "minute={kiln.minute}",
     "state={state_name(kiln)}",
+    "power={if kiln.has_power() { "on" } else { "off" }}",
     "lid={if kiln.is_latched() { "latched" } else { "unlatched" }}",
     "pieces={kiln.pieces.size}",
     "zones={kiln.chamber.temperatures.map(celsius).join(",")}",
@@ -19,6 +20,10 @@ pub fn describe(kiln: Kiln) -> Text {
     fields.append(forecast_fields(kiln, firing))
   }
 
+  if kiln.last_recovery is some(recovery) {
+    fields.push("last_cut={recovery.minutes} decision={recovery.decision.name}")
+  }
+
   fields.join(" ")
 }
 
@@ -28,6 +33,7 @@ fn state_name(kiln: Kiln) -> Str {
     return if kiln.chamber.is_cool() { "cooled" } else { "cooling" }
   }
 
+  if not kiln.has_power() { return "paused" }
   if firing.is_holding(kiln.chamber) { "holding" } else { "ramping" }
 }
 
@@ -53,7 +59,7 @@ fn firing_fields(firing: Firing) -> List<Text> {
 }
 
 fn forecast_fields(kiln: Kiln, firing: Firing) -> List<Text> {
-  expected = forecast.of(firing, kiln.chamber)
+  expected = kiln.forecast() else panic("every firing has a forecast")
   [
     "outcome={expected.ending.name}",
     "final_hold={expected.final_hold}/{firing.program.final_hold()}",
