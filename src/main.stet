@@ -1,4 +1,4 @@
-// kiln --listen HOST:PORT [--data DIR]
+// kiln --listen HOST:PORT [--data DIR] [--speed N]
 //
 // Plays a pottery kiln and its controller over TCP. README.md lists the commands.
 import cli
@@ -7,12 +7,15 @@ import system
 import tasks
 import server/listener
 import server/saved_state
+import ./pace { Speed }
 import ./state { database }
 import ./talk
+import ./timekeeper
 
 data Options is cli.Cli {
   listen: net.Address,  // where clients connect
   data: cli.File?,      // the folder where the kiln is saved (data by default)
+  speed: Speed = 1,     // kiln minutes for each real minute, or 0 to move only by ADVANCE
 }
 
 fn serve(address: net.Address) {
@@ -23,6 +26,7 @@ fn serve(address: net.Address) {
     port => Console.line("listening on {address.line_with_port(port)}"),
     connection => talk.handle_connection(edit connection),
     talk.send_goodbye,
+    background: timekeeper.keep_time,
   )
   if not has_listened { tasks.quit(1) }
 }
@@ -32,6 +36,7 @@ fn main() {
   options = cli.read<Options>("kiln")
   folder: Path = options.data?.path() else "data"
   with saved_state.Store = database.open_in(folder) {
+    timekeeper.resume(options.speed)
     database.upkeep().run(() => serve(options.listen))
   }
 }

@@ -1,16 +1,31 @@
 // These tests run the real main on a simulated network, disk and clock.
 import tasks
-import server/scenarios { power_loss, set_disk_fault, start, write_bytes }
+import server/scenarios { power_loss, send_sigterm, set_disk_fault, start, wait, write_bytes }
 
 with scenarios
 
-fn with_server(scene: fn()) {
-  scenarios.run(main, settings: ["--listen", "127.0.0.1:8090"], scene)
+fn with_server_at(speed: Int, scene: fn()) {
+  scenarios.run(main, settings: ["--listen", "127.0.0.1:8090", "--speed", "{speed}"], scene)
 }
+
+fn with_server(scene: fn()) { with_server_at(0, scene) }
 
 // Sends a request on the named connection, which stays open. The reply is empty if none came.
 fn send(request: Str, connection: Str = "therapist") -> Text {
   write_bytes(connection, "{request}\n", 10s).bytes().utf8_lossy().trim_end()
+}
+
+// Returns the named fields of the status, in the status's own order.
+fn show(names: [Str], connection: Str = "monitor") -> Text {
+  send("STATUS", connection).words().filter(field => names.has(field.cut('=').0)).join(" ")
+}
+
+const fire_glaze = "FIRE 60:120:30 150:1120:0 60:1220:40"
+
+fn fire_for(minutes: Int) {
+  for request in ["PIECE 6 damp", fire_glaze, "ADVANCE {minutes}"] {
+    expect send(request).starts_with("OK")
+  }
 }
 
 test "the load's limits are those of its most delicate pieces, and outlast a crash" {
@@ -45,5 +60,87 @@ test "a command that can't be saved has no effect" {
     expect send("PIECE 50 dry") == "ERR not_saved"
     set_disk_fault(:ok)
     expect send("PIECE 5 dry") == "OK pieces=1 drying_limit=300 limit=300"
+  })
+}
+
+test "a piece that races a FIRE is either checked or left out" {
+  with_server(() => {
+    expect send("PIECE 6 damp").starts_with("OK")
+    replies =
+      simulate(only: [], () => tasks.map([fire_glaze, "PIECE 40 damp"], line => send(line, line)))
+    expect replies == ["OK ends_at=670 opens_at=1823", "ERR in_use"]
+      or replies == ["ERR too_fast segment=1 limit=9", "OK pieces=2 drying_limit=9 limit=37"]
+  })
+}
+
+test "an OPEN that races a FIRE never opens a firing kiln" {
+  with_server(() => {
+    expect send("PIECE 6 damp").starts_with("OK")
+    replies = simulate(only: [], () => tasks.map([fire_glaze, "OPEN"], line => send(line, line)))
+    expect replies == ["OK ends_at=670 opens_at=1823", "ERR latched"]
+      or replies == ["ERR empty", "OK"]
+  })
+}
+
+// ## Real time
+
+test "the kiln keeps time by itself" {
+  with_server_at(2, () => {
+    fire_for(10)
+    wait(5m)
+    expect show(["minute", "zones"]) == "minute=20 zones=40.0,40.0,40.0"
+  })
+}
+
+test "minutes that couldn't be saved are played once there's room" {
+  with_server_at(2, () => {
+    fire_for(10)
+    set_disk_fault(:full)
+    wait(2m)
+    expect show(["minute"]) == "minute=10"
+    set_disk_fault(:ok)
+    wait(5s)
+    expect show(["minute", "zones"]) == "minute=14 zones=34.0,34.0,34.0"
+  })
+}
+
+test "the time that the server is down counts as a power cut" {
+  (down, decision) = each((10, "resumed"), (300, "abandoned"))
+  with_server_at(1, () => {
+    fire_for(650)
+    if each(true, false) { power_loss() } else { send_sigterm() }
+    wait(1m * down)
+    start([])
+    expect show(["minute", "power", "segment", "held", "last_cut", "decision"])
+      == "minute={650 + down} power=on segment=3/3 held=20 last_cut={down} decision={decision}"
+  })
+}
+
+test "a restart doesn't end a cut that a caller began" {
+  with_server_at(1, () => {
+    fire_for(650)
+    expect send("CUT") == "OK"
+    power_loss()
+    wait(10m)
+    start([])
+    expect show(["state", "power", "decision"]) == "state=paused power=off"
+    expect send("RESTORE", "later") == "OK decision=resumed"
+    expect show(["last_cut"]) == "last_cut=10"
+  })
+}
+
+test "whatever fails, confirmed heat work is kept, and the load is finished" {
+  with_server(() => {
+    fire_for(650)
+    reply = simulate(() => send("ADVANCE 10"))
+
+    progress = show(["minute", "segment", "held", "work"])
+    was_saved = progress == "minute=660 segment=3/3 held=30 work=85,85,85"
+    was_dropped = progress == "minute=650 segment=3/3 held=20 work=70,70,70"
+    expect was_saved or (was_dropped and reply != "OK minute=660")
+    expect not was_saved or reply != "ERR not_saved"
+
+    expect send("ADVANCE 20", "later").starts_with("OK")
+    expect show(["state", "held", "work"]) == "state=cooling held=40 work=100,100,100"
   })
 }

@@ -2,8 +2,9 @@
 import server/saved_state
 import server/store
 import ./kiln { Kiln }
+import ./pace { Pace }
 
-pub type State { pub kiln: Kiln = Kiln() }
+pub type State { pub kiln: Kiln = Kiln(), pub pace: Pace = Pace {} }
 
 pub State is store.Tables
 
