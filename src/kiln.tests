@@ -1,0 +1,122 @@
+// Generated nights, watched a minute at a time. The watcher sees only the thermometers and the
+// controller's progress, and works out the limits and the heat work for itself.
+import ./samples { program_of }
+
+type Span = Int where 1 <= it <= 400
+type Thickness = Int where 1 <= it <= 30
+type Peak = Int where 700 <= it <= 1300
+type Hold = Int where 0 <= it <= 90
+
+data Load { thickness: Thickness, is_damp: Bool, peak: Peak, drying_hold: Hold, final_hold: Hold }
+
+// Each event is followed by its span of minutes.
+type Event = wait | cut | restore | element(Zone, Strength) | try_lid
+
+type Watcher { load: Load, kiln: Kiln, work: [F64; 3] = [0.0; 3] }
+
+fn Load.limit(self, celsius: Int) -> Int {
+  dry_limit = min(300, 1500 / @thickness)
+  if @is_damp and celsius < 120 { dry_limit / 4 } else { dry_limit }
+}
+
+// Fires the load as fast as its limits allow.
+fn Watcher.new(load: Load) -> Watcher {
+  var kiln = Kiln()
+  kiln.add_piece(Piece {
+    thickness: load.thickness,
+    moisture: if load.is_damp { :damp } else { :dry },
+  })
+
+  _ = kiln.fire(program_of([
+    (load.limit(20), 120, load.drying_hold),
+    (load.limit(120), load.peak - 60, 5),
+    (40, load.peak, load.final_hold),
+  ]))
+  Watcher { load, kiln }
+}
+
+fn Watcher.firing(self) -> Firing { @kiln.firing else panic("the load is never taken out") }
+
+fn Watcher.pass_minute(edit self) {
+  before = @kiln.chamber.temperatures
+  earlier = @firing()
+  @kiln.advance(1)
+  later = @firing()
+  expect (later.index, later.held) >= (earlier.index, earlier.held)
+
+  for zone, temperature in @kiln.chamber.temperatures {
+    expect temperature - before[zone] <= @load.limit(before[zone] / 60)
+    expect temperature <= @load.peak * 60
+    if earlier.is_running() {
+      @work[zone] += 1000.0 * (F64(2).pow(F64(temperature / 60 - 20) / 20.0) - 1.0)
+    }
+
+    // The controller's curve is rounded to whole units, which shows most near room temperature.
+    expect (F64(later.work[zone]) - @work[zone]).abs() <= @work[zone] / 100.0
+  }
+}
+
+fn Watcher.apply(edit self, event: Event) {
+  match event {
+    :wait => {}
+    :cut => @kiln.cut_power()
+    :element(zone, strength) => @kiln.set_strength(zone, strength)
+    :restore => @restore()
+    :try_lid => {
+      var tried = copy @kiln
+      is_hot = tried.chamber.temperatures.any(temperature => temperature > 50 * 60)
+      if is_hot or tried.is_firing() { expect tried.open() fails :latched } else { tried.open() }
+    }
+  }
+}
+
+// A load is resumed exactly when heating it again would mature it.
+fn Watcher.restore(edit self) {
+  var continued = @firing(), chamber = copy @kiln.chamber
+  while continued.is_running() { continued.heat(edit chamber) }
+  decision = @kiln.restore_power() else return
+  expect (decision is :resumed or decision is :finished) == (continued.ending == :matured)
+  expect (decision is :resumed) == @kiln.is_firing()
+}
+
+// With nothing more going wrong, the forecast comes true to the minute.
+fn Watcher.finish(edit self) {
+  expected = @kiln.forecast() else panic("there's a firing")
+  @restore()
+  for minute in 0..expected.opens_in {
+    expect @kiln.is_latched() and @kiln.is_firing() == (minute < expected.ends_in)
+    @pass_minute()
+  }
+
+  expect not @kiln.is_latched() and @firing().ending == expected.ending
+}
+
+test "no night harms the load or makes the controller lie" (
+  load: Load,
+  first_event_at: Span,
+  events: [(Event, Span); 8],
+) {
+  set_time_limit(120s)
+  var watcher = Watcher(load)
+  for _ in 0..2 * first_event_at { watcher.pass_minute() }
+  for (event, span) in events {
+    watcher.apply(event)
+    for _ in 0..span { watcher.pass_minute() }
+  }
+
+  watcher.finish()
+}
+
+test "a sound kiln matures its load after a half-hour cut at any point" {
+  load = Load { thickness: 8, is_damp: true, peak: 1220, drying_hold: 30, final_hold: 20 }
+  var watcher = Watcher(load)
+  while watcher.kiln.is_firing() {
+    var interrupted = copy watcher.kiln
+    interrupted.cut_power()
+    interrupted.advance(30)
+    _ = interrupted.restore_power()
+    interrupted.advance(1_000)
+    expect interrupted.firing?.ending == :matured
+    watcher.pass_minute()
+  }
+}
