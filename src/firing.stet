@@ -96,6 +96,10 @@ pub fn Firing.heat(edit self, edit chamber: Chamber) {
       <= (@program.rate_at((old chamber).temperatures[zone]) else 0)
   }
 
+  // A segment is left only for the next one, and only once its hold is over.
+  claim @index == old @index
+    or (@index == old @index + 1 and old @held + 1 >= @program.segments[old @index].hold)
+
   if @is_holding(chamber) { @held += 1 }
   [top, middle, bottom] = chamber.temperatures
   coldest = chamber.coldest()

@@ -39,6 +39,19 @@ pub type Kiln {
     if (old self).firing is some(earlier) { @firing is some(later) and later.follows(earlier) }
   }
 
+  // Only the passing of time changes a temperature, so pass_minute's claims cover all heating.
+  claim every method except [advance, pass_minute] {
+    @chamber.temperatures == (old self).chamber.temperatures
+  }
+
+  // No piece is forgotten while it's in the kiln, and none is slipped in after a firing begins.
+  claim every method except [open] {
+    @pieces == (old self).pieces
+      or ((old self).firing is none
+        and @pieces.size == (old self).pieces.size + 1
+        and @pieces[..(old self).pieces.size] == (old self).pieces)
+  }
+
 pub Kiln is store.Row
 
 pub fn Kiln.new() -> Kiln { Kiln {} }
