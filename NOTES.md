@@ -14,3 +14,20 @@
 5. A load is called matured only when every zone has had the program's heat work, and then the heating stops.
 6. After a power cut, the firing goes on only if the load can still be finished.
 7. What the server has confirmed or shown is still true after a crash.
+
+## Other rules
+- There's one kiln, which all callers share, in a room at 20 °C. It has no controlled cooling.
+- Heat work comes twice as fast for every 20 °C. It's counted from `FIRE` until the firing ends, through any power cut, but not in the cooling afterward.
+- The firing ends as `matured` once every zone has the program's heat work, even if that's before the final hold.
+- It ends as `overfired` if a zone gets twice that, and as `chilled` if one zone has been to 800 °C and any is now below 573 °C, whatever the cause.
+- It ends as `stalled` after twelve hours in all in which an element fell short and the coldest zone didn't rise.
+- It ends as `abandoned` if, when the power returns, the forecast is anything but `matured`. `FIRE` is refused on the same forecast.
+- A firing that has ended can't be resumed. Once the load is taken out, firing it again starts from no heat work.
+- A ramp that starts below 120 °C has the drying limit for its whole length, so a damp load needs a segment that ends at 120 °C or above before it can speed up.
+- No zone is heated to more than 15 °C above the coldest, so a weak element slows the whole kiln.
+- A hold begins when one zone is at its temperature and the others are within 15 °C. Earlier holds count only such minutes. The final hold, once begun, counts every minute with power, including reheating.
+- After a cut, each zone climbs back at the rate that the program gave for its temperature, without stopping for finished holds.
+- A forecast supposes that the elements stay as they are, and that the power is on from now. The controller always knows each element's strength.
+- Every restart is a power cut, however short, and is played at the speed that the server had before. It doesn't end a cut that a caller began.
+- If the real clock is set back, the kiln's clock goes on from where it was. If it's set forward, the kiln plays the extra time.
+- A repeated `CUT` or `RESTORE` changes nothing. The lid and `STOP` work without power.
