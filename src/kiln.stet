@@ -182,6 +182,8 @@ fn Kiln.pass_minute(edit self) {
 
   if edit @firing is some(firing) and firing.is_running() {
     if @outage is not none { return firing.coast(edit @chamber) }
+
+    // Each zone climbs no faster than the program, which is within the limits wherever the zone is.
     proof suits_throughout(firing.program, @pieces, @chamber.temperatures[0])
     proof suits_throughout(firing.program, @pieces, @chamber.temperatures[1])
     proof suits_throughout(firing.program, @pieces, @chamber.temperatures[2])
