@@ -86,6 +86,12 @@ fn Firing.setpoint(self, temperature: Temperature, coldest: Temperature) -> Temp
   min(temperature + rate, ceiling)
 }
 
+// One zone has reached the segment's temperature, and the others are within 15 degrees of it.
+spec fn is_at(segment: Segment, chamber: Chamber) -> Bool {
+  (any temperature in chamber.temperatures { temperature >= segment.celsius * degree })
+    and every temperature in chamber.temperatures { temperature >= (segment.celsius - 15) * degree }
+}
+
 // Runs the elements for one minute.
 pub fn Firing.heat(edit self, edit chamber: Chamber) {
   require @is_running()
@@ -96,9 +102,16 @@ pub fn Firing.heat(edit self, edit chamber: Chamber) {
       <= (@program.rate_at((old chamber).temperatures[zone]) else 0)
   }
 
-  // A segment is left only for the next one, and only once its hold is over.
-  claim @index == old @index
-    or (@index == old @index + 1 and old @held + 1 >= @program.segments[old @index].hold)
+  // No hold is cut short. A minute counts once at most, and only if the kiln was at temperature or
+  // the final hold had begun. A segment is left only for the next, with all of its hold served.
+  spec segment = old @program.segments[@index]
+  spec has_begun_final_hold = old (@index == @program.segments.size - 1 and @held > 0)
+  spec served = old @held + if is_at(segment, old chamber) or has_begun_final_hold { 1 } else { 0 }
+  claim if @index == old @index {
+    @held == served
+  } else {
+    @index == old @index + 1 and @held == 0 and served >= segment.hold and is_at(segment, chamber)
+  }
 
   if @is_holding(chamber) { @held += 1 }
   [top, middle, bottom] = chamber.temperatures

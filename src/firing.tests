@@ -50,3 +50,12 @@ test "a sound kiln matures any load, even if it can't keep up" (first: Segment, 
   segments: List<Segment> = if first.celsius < second.celsius { [first, second] } else { [first] }
   expect fire(Program { segments }).firing.ending == :matured
 }
+
+test "a drying hold stops counting once a zone is more than 15 degrees short" {
+  var firing = Firing(program_of([(60, 120, 600), (60, 1000, 0)]))
+  var chamber = Chamber { temperatures: [120 * degree; 3], strengths: [100, 100, 0] }
+  for _ in 0..200 { firing.heat(edit chamber) }
+
+  // Without its element, the bottom zone loses 18 to 20 degrees an hour.
+  expect firing.index == 0 and 45 <= firing.held <= 50
+}
