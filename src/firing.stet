@@ -32,8 +32,8 @@ pub type Firing {
   pub readonly held: Minutes = 0,         // in the current segment's hold
   pub readonly work: [Work; 3] = [0; 3],  // for each zone
   pub readonly ending: Ending? = none,
-  minutes_stuck: Minutes = 0,
-  peak: Temperature = room,  // the hottest that any zone has been
+  pub readonly minutes_stuck: Minutes = 0,
+  pub readonly peak: Temperature = room,  // the hottest that any zone has been
 } where index < program.segments.size
   // A matured load has had its heat work in every zone, and not twice that in any.
   claim if @ending is some(:matured) {
@@ -59,10 +59,20 @@ pub fn Firing.follows(self, earlier: Firing) -> Bool {
     and @ideal == earlier.ideal
     and (every zone in 0..3 { @work[zone] >= earlier.work[zone] })
     and (@index > earlier.index or (@index == earlier.index and @held >= earlier.held))
-    and (earlier.ending is none or @ending == earlier.ending)
+    and @peak >= earlier.peak
+    and (earlier.ending is none or self == earlier)
 }
 
 pub fn Firing.is_running(self) -> Bool { @ending is none }
+
+// Either no zone has been to 800 degrees, or every zone is still at 573 or above.
+pub spec fn Firing.is_unchilled_in(self, chamber: Chamber) -> Bool {
+  if @peak < 800 * degree {
+    every temperature in chamber.temperatures { temperature < 800 * degree }
+  } else {
+    every temperature in chamber.temperatures { temperature >= 573 * degree }
+  }
+}
 
 fn Firing.segment(self) -> Segment { @program.segments[@index] }
 
@@ -112,6 +122,8 @@ pub fn Firing.heat(edit self, edit chamber: Chamber) {
   } else {
     @index == old @index + 1 and @held == 0 and served >= segment.hold and is_at(segment, chamber)
   }
+
+  claim if @is_running() { @is_unchilled_in(chamber) }
 
   if @is_holding(chamber) { @held += 1 }
   [top, middle, bottom] = chamber.temperatures

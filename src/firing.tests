@@ -59,3 +59,13 @@ test "a drying hold stops counting once a zone is more than 15 degrees short" {
   // Without its element, the bottom zone loses 18 to 20 degrees an hour.
   expect firing.index == 0 and 45 <= firing.held <= 50
 }
+
+test "clay is chilled only if it has been to 800 degrees and is now below 573" {
+  // In one minute, 803 degrees falls to 800.2, and 575 to 573.1.
+  for (hottest, coldest, expected) in [(803, 574, true), (803, 575, false), (802, 574, false)] {
+    var firing = Firing(glaze())
+    var chamber = Chamber { temperatures: [hottest * degree, 700 * degree, coldest * degree] }
+    firing.coast(edit chamber)
+    expect (firing.ending == :chilled) == expected
+  }
+}

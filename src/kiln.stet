@@ -34,6 +34,14 @@ pub type Kiln {
     every temperature in @chamber.temperatures { temperature <= 50 * degree }
   }
 
+  // A running firing has never been chilled, since its peak never falls and an ending is final.
+  claim if @firing is some(firing) and firing.ending is none { firing.is_unchilled_in(@chamber) }
+
+  // A firing never runs through a power cut without a decision being owed for it.
+  claim if @outage is some(outage) and @firing is some(firing) and firing.ending is none {
+    outage.interrupted_firing
+  }
+
   // Until the load is taken out, nothing replaces its firing or sets it back.
   claim every method except [open] {
     if (old self).firing is some(earlier) { @firing is some(later) and later.follows(earlier) }
