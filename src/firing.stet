@@ -2,6 +2,7 @@
 import server/store
 import ./chamber { Chamber, Temperatures, elements_off }
 import ./heat_work { Ideal, Work }
+import ./model
 import ./program { Program, Segment }
 import ./units { Minutes, Temperature, degree, room }
 
@@ -91,6 +92,8 @@ pub fn Firing.is_holding(self, chamber: Chamber) -> Bool {
 // Where a zone should be in a minute. The rate goes by the zone's own temperature, and not by the
 // segment, so a zone that has fallen behind never hurries to catch up.
 fn Firing.setpoint(self, temperature: Temperature, coldest: Temperature) -> Temperature {
+  claim result == model.progress_of(self).setpoint(temperature, coldest)
+
   ceiling = min(@segment().target(), coldest + max_lead)
   rate = @program.rate_at(temperature) else return ceiling
   min(temperature + rate, ceiling)
@@ -105,6 +108,8 @@ spec fn is_at(segment: Segment, chamber: Chamber) -> Bool {
 // Runs the elements for one minute.
 pub fn Firing.heat(edit self, edit chamber: Chamber) {
   require @is_running()
+
+  claim model.of(self, chamber) == model.of(old self, old chamber).next(has_power: true)
 
   // No zone climbs faster than the program does at that zone's temperature.
   claim every zone in 0..3 {
@@ -152,6 +157,8 @@ pub fn Firing.heat(edit self, edit chamber: Chamber) {
 pub fn Firing.coast(edit self, edit chamber: Chamber) {
   require @is_running()
 
+  claim model.of(self, chamber) == model.of(old self, old chamber).next(has_power: false)
+
   // A minute without power doesn't use up any of the program.
   claim @index == old @index and @held == old @held
 
@@ -174,6 +181,8 @@ pub fn Firing.abandon(edit self) {
 // Adds a minute's heat work, and ends the firing if it's time to.
 fn Firing.measure(edit self, chamber: Chamber) {
   require @is_running()
+
+  claim model.of(self, chamber) == model.progress_of(old self).measured(chamber)
 
   for zone in 0..3 {
     @work[zone] += heat_work.per_minute(chamber.temperatures[zone])

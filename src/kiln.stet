@@ -5,6 +5,7 @@ import ./chamber { Chamber, Strength, Zone, elements_off }
 import ./clay { Piece }
 import ./firing { Firing }
 import ./forecast { Forecast }
+import ./model { Model }
 import ./program { Program, suits_throughout }
 import ./refusal { Refusal }
 import ./units { Minutes, degree }
@@ -65,6 +66,8 @@ pub Kiln is store.Row
 pub fn Kiln.new() -> Kiln { Kiln {} }
 
 pub fn Kiln.is_firing(self) -> Bool { @firing is some(firing) and firing.is_running() }
+
+pub spec fn Kiln.model(self) -> Model { model.of(@firing, @chamber) }
 
 // During a power cut, this supposes that the power comes back now.
 pub fn Kiln.forecast(self) -> Forecast? {
@@ -175,6 +178,8 @@ pub fn Kiln.advance(edit self, minutes: Minutes) {
 }
 
 fn Kiln.pass_minute(edit self) {
+  claim @model() == (old self).model().next((old self).has_power())
+
   // No piece is heated faster than its limit, whichever zone it's in.
   spec before = old @chamber.temperatures
   claim every zone in 0..3 {

@@ -1,0 +1,124 @@
+// What happens to the kiln in a minute, as NOTES.md gives it. Claims and tests judge the controller
+// by this, so it mustn't use the controller's functions or limits, or one slip would change both.
+// It shares only the physics and the heat work curve.
+import ./chamber { Chamber, Temperatures }
+import ./firing { Ending, Firing }
+import ./heat_work
+import ./program { Program }
+import ./units { Temperature, degree, room }
+
+pub spec data Progress {
+  program: Program,
+  needed: Int,  // the heat work that matures a zone
+  index: Int,
+  held: Int,
+  work: [Int; 3],
+  minutes_stuck: Int,
+  peak: Int,
+  ending: Ending?,
+} where 0 <= index < program.segments.size
+
+pub spec data Model { progress: Progress?, chamber: Chamber }
+
+pub spec fn progress_of(firing: Firing) -> Progress {
+  Progress {
+    program: firing.program,
+    needed: firing.ideal.work,
+    index: firing.index,
+    held: firing.held,
+    work: [firing.work[0], firing.work[1], firing.work[2]],
+    minutes_stuck: firing.minutes_stuck,
+    peak: firing.peak,
+    ending: firing.ending,
+  }
+}
+
+pub spec fn of(firing: Firing?, chamber: Chamber) -> Model {
+  Model { progress: if firing is some(fired) { progress_of(fired) } else { none }, chamber }
+}
+
+pub spec fn Model.is_firing(self) -> Bool {
+  @progress is some(progress) and progress.ending is none
+}
+
+pub spec fn Model.next(self, has_power: Bool) -> Model {
+  opaque
+  unheated = driven(@chamber, [room; 3])
+  progress = @progress else return Model { progress: none, chamber: unheated }
+  if progress.ending is not none { return Model { progress, chamber: unheated } }
+  if has_power { progress.heated(@chamber) } else { progress.measured(unheated) }
+}
+
+spec fn Progress.heated(self, before: Chamber) -> Model {
+  [top, middle, bottom] = before.temperatures
+  setpoints: Temperatures = [
+    @setpoint(top, lowest(before)),
+    @setpoint(middle, lowest(before)),
+    @setpoint(bottom, lowest(before)),
+  ]
+  after = driven(before, setpoints)
+
+  fell_short = any zone in 0..3 { after.temperatures[zone] < setpoints[zone] }
+  is_stuck = fell_short and lowest(after) <= lowest(before)
+  is_final = @index == @program.segments.size - 1
+  held = @held + if @is_reached_in(before) or (is_final and @held > 0) { 1 } else { 0 }
+  moves_on = not is_final and held >= @program.segments[@index].hold and @is_reached_in(after)
+
+  Progress {
+    ..self,
+    index: if moves_on { @index + 1 } else { @index },
+    held: if moves_on { 0 } else { held },
+    minutes_stuck: @minutes_stuck + if is_stuck { 1 } else { 0 },
+  }.measured(after)
+}
+
+// A zone climbs at the program's rate for its own temperature, but not past the current segment's,
+// nor to more than 15 degrees above the coldest zone.
+pub spec fn Progress.setpoint(self, temperature: Temperature, coldest: Int) -> Int {
+  ramp = @program.segments.find_where(segment => temperature < segment.celsius * degree)
+  rate = if ramp is some(index) { @program.segments[index].rate } else { 0 }
+  min(temperature + rate, min(@target(), coldest + 15 * degree))
+}
+
+spec fn Progress.target(self) -> Int { @program.segments[@index].celsius * degree }
+
+spec fn Progress.is_reached_in(self, chamber: Chamber) -> Bool {
+  highest(chamber) >= @target() and lowest(chamber) >= @target() - 15 * degree
+}
+
+// Each zone gets the heat work of its own temperature, and then the firing may end.
+pub spec fn Progress.measured(self, chamber: Chamber) -> Model {
+  top = @work[0] + heat_work.per_minute(chamber.temperatures[0])
+  middle = @work[1] + heat_work.per_minute(chamber.temperatures[1])
+  bottom = @work[2] + heat_work.per_minute(chamber.temperatures[2])
+  peak = max(@peak, highest(chamber))
+  ending: Ending? = if max(top, max(middle, bottom)) >= 2 * @needed {
+    :overfired
+  } else if min(top, min(middle, bottom)) >= @needed {
+    :matured
+  } else if peak >= 800 * degree and lowest(chamber) < 573 * degree {
+    :chilled
+  } else if @minutes_stuck >= 12 * 60 {
+    :stalled
+  } else {
+    none
+  }
+
+  Model { progress: Progress { ..self, work: [top, middle, bottom], peak, ending }, chamber }
+}
+
+spec fn driven(chamber: Chamber, setpoints: Temperatures) -> Chamber {
+  var later = chamber
+  later.pass_minute(setpoints)
+  later
+}
+
+spec fn lowest(chamber: Chamber) -> Int {
+  [top, middle, bottom] = chamber.temperatures
+  min(top, min(middle, bottom))
+}
+
+spec fn highest(chamber: Chamber) -> Int {
+  [top, middle, bottom] = chamber.temperatures
+  max(top, max(middle, bottom))
+}
