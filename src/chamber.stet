@@ -36,6 +36,10 @@ pub fn Chamber.is_cool(self) -> Bool { @hottest() <= cool_enough }
 
 pub fn Chamber.is_at_room_temperature(self) -> Bool { @hottest() == room }
 
+pub spec fn Chamber.is_no_hotter_than(self, other: Chamber) -> Bool {
+  every zone in 0..3 { @temperatures[zone] <= other.temperatures[zone] }
+}
+
 pub fn Chamber.weak_zones(self) -> List<Zone> {
   Zone.all.filter(zone => @strengths[Int(zone)] < weak_below)
 }

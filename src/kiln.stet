@@ -5,7 +5,7 @@ import ./chamber { Chamber, Strength, Zone, elements_off }
 import ./clay { Piece }
 import ./firing { Firing }
 import ./forecast { Forecast }
-import ./model { Model }
+import ./model { Model, is_gentle, stays_gentle, stays_idle }
 import ./program { Program, suits_throughout }
 import ./refusal { Refusal }
 import ./units { Minutes, degree }
@@ -48,10 +48,13 @@ pub type Kiln {
     if (old self).firing is some(earlier) { @firing is some(later) and later.follows(earlier) }
   }
 
-  // Only the passing of time changes a temperature, so pass_minute's claims cover all heating.
+  // Only the passing of time changes a temperature or the clock.
   claim every method except [advance, pass_minute] {
-    @chamber.temperatures == (old self).chamber.temperatures
+    @chamber.temperatures == (old self).chamber.temperatures and @minute == (old self).minute
   }
+
+  // The power comes and goes only when it's told to.
+  claim every method except [cut_power, restore_power] { @outage == (old self).outage }
 
   // No piece is forgotten while it's in the kiln, and none is slipped in after a firing begins.
   claim every method except [open] {
@@ -168,9 +171,37 @@ pub fn Kiln.set_strength(edit self, zone: Zone, strength: Strength) {
 }
 
 pub fn Kiln.advance(edit self, minutes: Minutes) {
-  for _ in 0..minutes {
+  // It plays exactly the minutes that it adds to the clock.
+  spec start = (old self).model()
+  spec has_power = (old self).has_power()
+  claim @model() == start.after(minutes, has_power)
+  claim @minute == old @minute + minutes
+
+  // In none of them is a piece heated faster than its limit.
+  claim every minute in 0..minutes {
+    is_gentle(
+      @pieces,
+      start.after(minute, has_power).chamber,
+      start.after(minute + 1, has_power).chamber,
+    )
+  }
+
+  // Without power, or without a running firing, nothing gets hotter.
+  spec is_unheated = not (start.is_firing() and has_power)
+  claim if is_unheated { @chamber.is_no_hotter_than(start.chamber) }
+
+  proof stays_gentle(start, has_power, @pieces, minutes)
+  for played in 0..minutes {
+    invariant @model() == start.after(played, has_power)
+    invariant if is_unheated { not (@is_firing() and has_power) }
+    invariant if is_unheated { @chamber.is_no_hotter_than(start.chamber) }
+
     // Nothing more can happen in a cold, idle kiln, so a long wait costs no more than a firing.
-    if not @is_firing() and @chamber.is_at_room_temperature() { break }
+    if not @is_firing() and @chamber.is_at_room_temperature() {
+      proof stays_idle(start, has_power, played, minutes)
+      break
+    }
+
     @pass_minute()
   }
 

@@ -2,9 +2,10 @@
 // by this, so it mustn't use the controller's functions or limits, or one slip would change both.
 // It shares only the physics and the heat work curve.
 import ./chamber { Chamber, Temperatures }
+import ./clay { Piece }
 import ./firing { Ending, Firing }
 import ./heat_work
-import ./program { Program }
+import ./program { Program, suits_throughout }
 import ./units { Temperature, degree, room }
 
 pub spec data Progress {
@@ -47,6 +48,10 @@ pub spec fn Model.next(self, has_power: Bool) -> Model {
   progress = @progress else return Model { progress: none, chamber: unheated }
   if progress.ending is not none { return Model { progress, chamber: unheated } }
   if has_power { progress.heated(@chamber) } else { progress.measured(unheated) }
+}
+
+pub spec fn Model.after(self, minutes: Int, has_power: Bool) -> Model {
+  if minutes <= 0 { self } else { @after(minutes - 1, has_power).next(has_power) }
 }
 
 spec fn Progress.heated(self, before: Chamber) -> Model {
@@ -105,6 +110,62 @@ pub spec fn Progress.measured(self, chamber: Chamber) -> Model {
   }
 
   Model { progress: Progress { ..self, work: [top, middle, bottom], peak, ending }, chamber }
+}
+
+// No piece rises by more than its limit between these, whichever zone it's in.
+pub spec fn is_gentle(pieces: [Piece], before: Chamber, after: Chamber) -> Bool {
+  every zone in 0..3 {
+    every piece in pieces {
+      after.temperatures[zone] - before.temperatures[zone]
+        <= piece.limit_at(before.temperatures[zone])
+    }
+  }
+}
+
+pub spec fn Model.suits(self, pieces: [Piece]) -> Bool {
+  if @progress is some(progress) { progress.program.suits(pieces) } else { true }
+}
+
+proof fn next_is_gentle(now: Model, has_power: Bool, pieces: [Piece]) {
+  require now.suits(pieces)
+
+  claim now.next(has_power).suits(pieces)
+  claim is_gentle(pieces, now.chamber, now.next(has_power).chamber)
+
+  // Each zone climbs no faster than the program, which is within the limits wherever the zone is.
+  if now.progress is some(progress) {
+    suits_throughout(progress.program, pieces, now.chamber.temperatures[0])
+    suits_throughout(progress.program, pieces, now.chamber.temperatures[1])
+    suits_throughout(progress.program, pieces, now.chamber.temperatures[2])
+  }
+}
+
+pub proof fn stays_gentle(start: Model, has_power: Bool, pieces: [Piece], minutes: Int) {
+  require start.suits(pieces), minutes >= 0
+
+  claim start.after(minutes, has_power).suits(pieces)
+  claim every minute in 0..minutes {
+    is_gentle(
+      pieces,
+      start.after(minute, has_power).chamber,
+      start.after(minute + 1, has_power).chamber,
+    )
+  }
+
+  if minutes > 0 {
+    stays_gentle(start, has_power, pieces, minutes - 1)
+    next_is_gentle(start.after(minutes - 1, has_power), has_power, pieces)
+  }
+}
+
+pub proof fn stays_idle(start: Model, has_power: Bool, from: Int, until: Int) {
+  require 0 <= from <= until
+  require not start.after(from, has_power).is_firing()
+  require start.after(from, has_power).chamber.is_at_room_temperature()
+
+  claim start.after(until, has_power) == start.after(from, has_power)
+
+  if from < until { stays_idle(start, has_power, from, until - 1) }
 }
 
 spec fn driven(chamber: Chamber, setpoints: Temperatures) -> Chamber {
