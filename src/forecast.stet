@@ -2,22 +2,50 @@
 // they are now.
 import ./chamber { Chamber, elements_off }
 import ./firing { Ending, Firing }
+import ./model { Model, ending_decides }
 import ./units { Minutes }
 
 pub data Forecast { ending: Ending, final_hold: Minutes, ends_in: Minutes, opens_in: Minutes }
 
+// With the power on, the firing ends and the lid unlatches just as this says, to the minute.
+pub spec fn Forecast.comes_true_of(self, start: Model) -> Bool {
+  is_firing_until(start, @ends_in)
+    and start.after(@ends_in, true).ending() == @ending
+    and is_latched_until(start, @opens_in)
+    and not start.after(@opens_in, true).is_latched()
+}
+
+spec fn is_firing_until(start: Model, minutes: Int) -> Bool {
+  every minute in 0..minutes { start.after(minute, true).is_firing() }
+}
+
+spec fn is_latched_until(start: Model, minutes: Int) -> Bool {
+  every minute in 0..minutes { start.after(minute, true).is_latched() }
+}
+
 pub fn of(firing_now: Firing, chamber_now: Chamber) -> Forecast {
+  spec start = model.of(firing_now, chamber_now)
+  claim (result.ending is :matured) == start.will_mature()
+  claim result.comes_true_of(start)
+
   var firing = copy firing_now, chamber = chamber_now
 
   // In each minute the coldest zone climbs, a hold goes on or the kiln is stuck. All have limits.
   var ends_in = 0
   while firing.is_running() {
+    invariant ends_in >= 0 and model.of(firing, chamber) == start.after(ends_in, true)
+    invariant is_firing_until(start, ends_in)
+
     firing.heat(edit chamber)
     ends_in += 1
   }
 
+  proof ending_decides(start, ends_in)
   var opens_in = ends_in
   while not chamber.is_cool() {
+    invariant opens_in >= ends_in and model.of(firing, chamber) == start.after(opens_in, true)
+    invariant is_latched_until(start, opens_in)
+
     chamber.pass_minute(elements_off)
     opens_in += 1
   }

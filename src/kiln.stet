@@ -72,8 +72,17 @@ pub fn Kiln.is_firing(self) -> Bool { @firing is some(firing) and firing.is_runn
 
 pub spec fn Kiln.model(self) -> Model { model.of(@firing, @chamber) }
 
+pub spec fn Kiln.is_paused(self) -> Bool { @is_firing() and not @has_power() }
+
 // During a power cut, this supposes that the power comes back now.
 pub fn Kiln.forecast(self) -> Forecast? {
+  claim (result is none) == (@firing is none)
+
+  // It comes true to the minute. A load that's going to be abandoned is only forecast to cool.
+  spec is_doomed = @is_paused() and not @model().will_mature()
+  spec start = if is_doomed { @model().ended_as(:abandoned) } else { @model() }
+  claim if result is some(expected) { expected.comes_true_of(start) }
+
   var restored = copy self
   _ = restored.restore_power()
   forecast.of(try restored.firing, restored.chamber)
@@ -147,6 +156,26 @@ pub fn Kiln.cut_power(edit self) {
 
 // Returns the decision, if there was a firing to decide about.
 pub fn Kiln.restore_power(edit self) -> Decision? {
+  claim @has_power()
+
+  // A firing that's waiting for power goes on exactly when it can still mature.
+  spec before = (old self).model()
+  spec was_paused = (old self).is_paused()
+  claim if was_paused and not before.will_mature() {
+    result == :abandoned and @model() == before.ended_as(:abandoned)
+  } else {
+    @model() == before
+  }
+
+  // The decision tells the truth about the load.
+  claim (result == :resumed) == (was_paused and before.will_mature())
+  claim (result is not none)
+    == ((old self).outage is some(cut) and cut.interrupted_firing and @firing is not none)
+  claim if result is some(decision) {
+    (decision is :finished) == (before.ending() == :matured)
+      and @last_recovery?.decision == decision
+  }
+
   outage = try @outage.take()
   if not outage.interrupted_firing { return none }
   edit firing = @firing else return none

@@ -42,6 +42,8 @@ pub spec fn Model.is_firing(self) -> Bool {
   @progress is some(progress) and progress.ending is none
 }
 
+pub spec fn Model.is_latched(self) -> Bool { @is_firing() or highest(@chamber) > 50 * degree }
+
 pub spec fn Model.next(self, has_power: Bool) -> Model {
   opaque
   unheated = driven(@chamber, [room; 3])
@@ -52,6 +54,20 @@ pub spec fn Model.next(self, has_power: Bool) -> Model {
 
 pub spec fn Model.after(self, minutes: Int, has_power: Bool) -> Model {
   if minutes <= 0 { self } else { @after(minutes - 1, has_power).next(has_power) }
+}
+
+pub spec fn Model.ending(self) -> Ending? { @progress?.ending }
+
+pub spec fn Model.ended_as(self, ending: Ending) -> Model {
+  progress = @progress else return self
+  Model { ..self, progress: Progress { ..progress, ending } }
+}
+
+spec data Wait { minutes: Int }
+
+// The load can be finished: given power from now on, and the same elements, it will mature.
+pub spec fn Model.will_mature(self) -> Bool {
+  any wait: Wait { @after(wait.minutes, has_power: true).ending() == :matured }
 }
 
 spec fn Progress.heated(self, before: Chamber) -> Model {
@@ -155,6 +171,36 @@ pub proof fn stays_gentle(start: Model, has_power: Bool, pieces: [Piece], minute
   if minutes > 0 {
     stays_gentle(start, has_power, pieces, minutes - 1)
     next_is_gentle(start.after(minutes - 1, has_power), has_power, pieces)
+  }
+}
+
+proof fn stays_ended(start: Model, from: Int, until: Int) {
+  require from <= until, not start.after(from, true).is_firing()
+  decreases until - from
+
+  claim start.after(until, true).progress == start.after(from, true).progress
+
+  if from < until { stays_ended(start, from, until - 1) }
+}
+
+// A firing ends only once, so any ending that it reaches says whether it will mature.
+pub proof fn ending_decides(start: Model, minutes: Int) {
+  require not start.after(minutes, true).is_firing()
+
+  claim start.will_mature() == (start.after(minutes, true).ending() == :matured)
+
+  spec reached = Wait { minutes }
+  prove start.after(reached.minutes, true) == start.after(minutes, true)
+  prove every wait: Wait {
+    if start.after(wait.minutes, true).ending() == :matured {
+      start.after(minutes, true).ending() == :matured
+    }
+  } by {
+    if wait.minutes <= minutes {
+      stays_ended(start, wait.minutes, minutes)
+    } else {
+      stays_ended(start, minutes, wait.minutes)
+    }
   }
 }
 
