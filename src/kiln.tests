@@ -1,5 +1,7 @@
 // Generated nights, watched a minute at a time. The watcher sees only the thermometers and the
-// controller's progress, and works out the limits and the heat work for itself.
+// controller's progress, and works out the limits and the heat work for itself. It judges each
+// decision by a plain kiln, which has the same night.
+import ./plain_kiln { PlainKiln }
 import ./samples { program_of }
 
 type Span = Int where 1 <= it <= 400
@@ -12,7 +14,7 @@ data Load { thickness: Thickness, is_damp: Bool, peak: Peak, drying_hold: Hold, 
 // Each event is followed by its span of minutes.
 type Event = wait | cut | restore | element(Zone, Strength) | try_lid
 
-type Watcher { load: Load, kiln: Kiln, work: [F64; 3] = [0.0; 3] }
+type Watcher { load: Load, kiln: Kiln, plain: PlainKiln, work: [F64; 3] = [0.0; 3] }
 
 fn Load.limit(self, celsius: Int) -> Int {
   dry_limit = min(300, 1500 / @thickness)
@@ -27,12 +29,13 @@ fn Watcher.new(load: Load) -> Watcher {
     moisture: if load.is_damp { :damp } else { :dry },
   })
 
-  _ = kiln.fire(program_of([
+  segments = [
     (load.limit(20), 120, load.drying_hold),
     (load.limit(120), load.peak - 60, 5),
     (40, load.peak, load.final_hold),
-  ]))
-  Watcher { load, kiln }
+  ]
+  _ = kiln.fire(program_of(segments))
+  Watcher { load, kiln, plain: PlainKiln(segments) }
 }
 
 fn Watcher.firing(self) -> Firing { @kiln.firing else panic("the load is never taken out") }
@@ -44,9 +47,18 @@ fn Watcher.pass_minute(edit self) {
   later = @firing()
   expect (later.index, later.held) >= (earlier.index, earlier.held)
 
+  @plain.pass_minute(@kiln.has_power())
+  expect (later.index, later.held) == (@plain.index, @plain.held)
+  expect later.ending?.name == @plain.outcome
+
   for zone, temperature in @kiln.chamber.temperatures {
     expect temperature - before[zone] <= @load.limit(before[zone] / 60)
     expect temperature <= @load.peak * 60
+    expect temperature == @plain.temperatures[zone] and later.work[zone] == @plain.work[zone]
+
+    // Clay that has begun to fuse is never reheated from below 573 degrees.
+    if @plain.has_fused and before.any(it => it < 573 * 60) { expect temperature <= before[zone] }
+
     if earlier.is_running() {
       @work[zone] += 1000.0 * (F64(2).pow(F64(temperature / 60 - 20) / 20.0) - 1.0)
     }
@@ -60,7 +72,10 @@ fn Watcher.apply(edit self, event: Event) {
   match event {
     :wait => {}
     :cut => @kiln.cut_power()
-    :element(zone, strength) => @kiln.set_strength(zone, strength)
+    :element(zone, strength) => {
+      @kiln.set_strength(zone, strength)
+      @plain.strengths[Int(zone)] = strength
+    }
     :restore => @restore()
     :try_lid => {
       var tried = copy @kiln
@@ -72,11 +87,18 @@ fn Watcher.apply(edit self, event: Event) {
 
 // A load is resumed exactly when heating it again would mature it.
 fn Watcher.restore(edit self) {
-  var continued = @firing(), chamber = copy @kiln.chamber
-  while continued.is_running() { continued.heat(edit chamber) }
   decision = @kiln.restore_power() else return
-  expect (decision is :resumed or decision is :finished) == (continued.ending == :matured)
+  expect (decision is :resumed or decision is :finished)
+    == (@plain.outcome_with_power() == "matured")
   expect (decision is :resumed) == @kiln.is_firing()
+  if decision is :abandoned and @plain.outcome is none { @plain.outcome = "abandoned" }
+}
+
+// Few events end a cut, so this asks for one more decision, and leaves the night as it was.
+fn Watcher.try_a_cut(self) {
+  var tried = copy self
+  tried.kiln.cut_power()
+  tried.restore()
 }
 
 // With nothing more going wrong, the forecast comes true to the minute.
@@ -102,6 +124,7 @@ test "no night harms the load or makes the controller lie" (
   for (event, span) in events {
     watcher.apply(event)
     for _ in 0..span { watcher.pass_minute() }
+    watcher.try_a_cut()
   }
 
   watcher.finish()
@@ -119,4 +142,29 @@ test "a sound kiln matures its load after a half-hour cut at any point" {
     expect interrupted.firing?.ending == :matured
     watcher.pass_minute()
   }
+}
+
+// Generated nights seldom lose power near the peak, where the decision is closest.
+test "late cuts are decided as a plain kiln would, however long they are and whatever is weak" {
+  set_time_limit(120s)
+  load = Load { thickness: 8, is_damp: false, peak: 1220, drying_hold: 0, final_hold: 20 }
+  var watcher = Watcher(load), outcomes = Set<Text>()
+  while watcher.kiln.is_firing() {
+    for strength in [100, 62, 58] {
+      var night = copy watcher
+      night.apply(:element(:top, strength))
+      night.apply(:cut)
+      for span in [0, 30, 180, 30] {
+        for _ in 0..span { night.pass_minute() }
+        night.try_a_cut()
+        outcomes.add(night.plain.outcome_with_power())
+      }
+    }
+
+    gap = if watcher.firing().is_on_final_segment() { 7 } else { 100 }
+    for _ in 0..gap { watcher.pass_minute() }
+  }
+
+  // Nothing overfires, since a lead of 15 degrees is less than twice the heat work.
+  expect outcomes == Set.of(["matured", "chilled", "stalled"])
 }

@@ -1,0 +1,98 @@
+// A plain kiln, for tests to compare the real one with. Unlike model.stet it runs, and has its own
+// physics, heat work curve and target. Keep it from calling the program's code.
+
+// Temperatures are in sixtieths of a degree. Each segment is a rate, a temperature and a hold.
+pub data PlainKiln {
+  segments: List<(Int, Int, Int)>,
+  needed: i128,
+  temperatures: [Int; 3] = [20 * 60; 3],
+  strengths: [Int; 3] = [100; 3],
+  work: [i128; 3] = [0; 3],
+  index: Int = 0,
+  held: Int = 0,
+  minutes_stuck: Int = 0,
+  has_fused: Bool = false,
+  outcome: Text? = none,
+}
+
+fn work_at(temperature: Int) -> i128 {
+  degrees = temperature / 60 - 20
+  fraction = (1000.0 * F64(2).pow(F64(degrees % 20) / 20.0)).round().to_int() else panic("finite")
+  (i128(fraction) << (degrees / 20)) - 1000
+}
+
+pub fn PlainKiln.new(segments: [(Int, Int, Int)]) -> PlainKiln {
+  var needed: i128 = 0, from = 20 * 60
+  for (rate, celsius, hold) in segments {
+    for minute in 1..=(celsius * 60 - from).ceil_div(rate) + hold {
+      needed += work_at(min(from + minute * rate, celsius * 60))
+    }
+
+    from = celsius * 60
+  }
+
+  PlainKiln { segments, needed }
+}
+
+pub fn PlainKiln.pass_minute(edit self, has_power: Bool) {
+  if has_power and @outcome is none {
+    @follow_program()
+  } else {
+    for zone in 0..3 { @temperatures[zone] -= @loss(zone) }
+  }
+
+  if @outcome is none { @measure() }
+}
+
+pub fn PlainKiln.outcome_with_power(self) -> Text {
+  var continued = copy self
+  loop {
+    if continued.outcome is some(outcome) { return outcome }
+    continued.pass_minute(has_power: true)
+  }
+}
+
+fn PlainKiln.loss(self, zone: Int) -> Int {
+  (@temperatures[zone] - 20 * 60).ceil_div([280, 320, 300][zone])
+}
+
+fn PlainKiln.coldest(self) -> Int { @temperatures.min() else panic("there are zones") }
+
+fn PlainKiln.is_at(self, celsius: Int) -> Bool {
+  @temperatures.any(it => it >= celsius * 60) and @coldest() >= (celsius - 15) * 60
+}
+
+fn PlainKiln.follow_program(edit self) {
+  (_, celsius, hold) = @segments[@index]
+  is_final = @index == @segments.size - 1
+  if @is_at(celsius) or (is_final and @held > 0) { @held += 1 }
+
+  coldest = @coldest()
+  var fell_short = false
+  for zone in 0..3 {
+    now = @temperatures[zone]
+    rate = @segments.first_where(segment => now < segment.1 * 60)?.0 else 0
+    wanted = min(now + rate, min(celsius * 60, coldest + 15 * 60))
+    unheated = now - @loss(zone)
+    @temperatures[zone] = wanted.clamp(unheated, unheated + 4 * @strengths[zone])
+    if @temperatures[zone] < wanted { fell_short = true }
+  }
+
+  if fell_short and @coldest() <= coldest { @minutes_stuck += 1 }
+  if not is_final and @held >= hold and @is_at(celsius) { (@index, @held) = (@index + 1, 0) }
+}
+
+fn PlainKiln.measure(edit self) {
+  for zone in 0..3 { @work[zone] += work_at(@temperatures[zone]) }
+  if @temperatures.any(it => it >= 800 * 60) { @has_fused = true }
+
+  if @work.any(work => work >= 2 * @needed) {
+    @outcome = "overfired"
+  } else if @work.all(work => work >= @needed) {
+    @outcome = "matured"
+  } else if @has_fused and @coldest() < 573 * 60 {
+    @outcome = "chilled"
+  } else if @minutes_stuck >= 12 * 60 {
+    @outcome = "stalled"
+  }
+}
