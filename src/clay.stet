@@ -19,6 +19,14 @@ pub fn Piece.limit_at(self, temperature: Temperature) -> Rate {
   claim result <= 300 and result * @thickness <= 1_500
   claim if @moisture is :damp and temperature < 120 * degree { result * @thickness <= 375 }
 
+  // It's no lower than those make it, so no program is refused for nothing.
+  claim result == @stated_limit
+    or if @moisture is :damp and temperature < 120 * degree {
+      result == 75 or (result + 1) * @thickness > 375
+    } else {
+      result == 300 or (result + 1) * @thickness > 1_500
+    }
+
   when_dry = min(one_millimeter_limit / @thickness, thin_clay_limit)
   is_wet = @moisture is :damp and temperature < dry_from
   limit = if is_wet { when_dry / damp_slowdown } else { when_dry }

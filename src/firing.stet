@@ -51,7 +51,18 @@ pub type Firing {
 pub Firing is store.Row
 
 pub fn Firing.new(program: Program) -> Firing {
+  claim result.program == program and result.is_unstarted()
+
   Firing { program, ideal: heat_work.ideal_for(program) }
+}
+
+pub spec fn Firing.is_unstarted(self) -> Bool {
+  @ending is none
+    and @index == 0
+    and @held == 0
+    and @minutes_stuck == 0
+    and @peak == room
+    and every work in @work { work == 0 }
 }
 
 // Whether this is a later state of the same firing, with nothing lost, repeated or restarted.

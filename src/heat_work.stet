@@ -16,6 +16,9 @@ pub type Work = i128 where it >= 0
 
 // The work of one minute at this temperature. It's zero in a cold kiln.
 pub fn per_minute(temperature: Temperature) -> Work {
+  claim (result > 0) == (temperature >= room + degree)
+  claim result <= 1 << 76
+
   degrees = (temperature - room) / degree
   (i128(curve[degrees % doubling_degrees]) << (degrees / doubling_degrees)) - curve[0]
 }
@@ -24,9 +27,18 @@ pub fn per_minute(temperature: Temperature) -> Work {
 pub data Ideal { work: Work, minutes: Int } where work > 0
 
 pub fn ideal_for(program: Program) -> Ideal {
+  claim never panics
+  claim terminates
+
   var temperature: Temperature = room, work: Work = 0, minutes = 0
-  for segment in program.segments {
+  for index, segment in program.segments {
+    invariant 0 <= minutes <= temperature + index * 1_440 and work <= minutes * (1 << 76)
+    invariant work > 0 or (index == 0 and temperature == room)
+
     while temperature < segment.target() {
+      invariant 0 <= minutes <= temperature + index * 1_440 and work <= minutes * (1 << 76)
+      invariant work > 0 or temperature < room + degree
+
       temperature = min(temperature + segment.rate, segment.target())
       work += per_minute(temperature)
       minutes += 1

@@ -53,6 +53,11 @@ pub type Kiln {
     @chamber.temperatures == (old self).chamber.temperatures and @minute == (old self).minute
   }
 
+  // These are the only methods that touch a firing, and each says just what it does to one.
+  claim every method except [advance, pass_minute, fire, stop, restore_power, open] {
+    @firing == (old self).firing
+  }
+
   // The power comes and goes only when it's told to.
   claim every method except [cut_power, restore_power] { @outage == (old self).outage }
 
@@ -91,6 +96,9 @@ pub fn Kiln.forecast(self) -> Forecast? {
 // ## The load
 
 pub fn Kiln.add_piece(edit self, piece: Piece) {
+  claim succeeds == (old @firing is none and old @pieces.size < 500)
+  claim @pieces == if succeeds { old @pieces + [piece] } else { old @pieces }
+
   if @firing is not none { fail Refusal.in_use }
   if @pieces.size >= max_pieces { fail Refusal.full }
   @pieces.push(piece)
@@ -112,6 +120,16 @@ pub fn Kiln.check_program(self, program: Program) -> Forecast {
 }
 
 pub fn Kiln.fire(edit self, program: Program) -> Forecast {
+  // A waiting load is fired by just the programs that suit it and will mature it.
+  spec is_ready = old (@firing is none and @pieces.size > 0 and @has_power())
+  spec start = model.of(Firing(program), old @chamber)
+  claim succeeds == (is_ready and program.suits(@pieces) and start.will_mature())
+  claim if succeeds {
+    @model() == start and result.comes_true_of(start)
+  } else {
+    identical(self, old self)
+  }
+
   expected = @check_program(program)
   if not @has_power() { fail Refusal.no_power }
   @firing = Firing(program)
@@ -119,6 +137,10 @@ pub fn Kiln.fire(edit self, program: Program) -> Forecast {
 }
 
 pub fn Kiln.stop(edit self) {
+  claim succeeds == (old self).is_firing()
+  claim @model()
+    == if succeeds { (old self).model().ended_as(:stopped) } else { (old self).model() }
+
   edit firing = @firing else fail Refusal.not_firing
   if not firing.is_running() { fail Refusal.not_firing }
   firing.stop()
@@ -136,7 +158,7 @@ pub fn Kiln.is_latched(self) -> Bool {
 // Opens the lid, and takes everything out.
 pub fn Kiln.open(edit self) {
   claim fails == (old self).is_latched()
-  claim if fails { identical(self, old self) }
+  claim if fails { identical(self, old self) } else { @firing is none and @pieces.is_empty() }
 
   if @is_latched() { fail Refusal.latched }
   @firing = none
