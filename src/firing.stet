@@ -141,6 +141,12 @@ pub fn Firing.heat(edit self, edit chamber: Chamber) {
 
   claim if @is_running() { @is_unchilled_in(chamber) }
 
+  // Each minute brings the end nearer.
+  claim @minutes_stuck >= old @minutes_stuck and (not @is_running() or @minutes_stuck < 12 * 60)
+  claim @minutes_stuck > old @minutes_stuck
+    or @work[0] > old @work[0]
+    or chamber.coldest() > (old chamber).coldest()
+
   if @is_holding(chamber) { @held += 1 }
   [top, middle, bottom] = chamber.temperatures
   coldest = chamber.coldest()

@@ -3,7 +3,7 @@
 import ./chamber { Chamber, elements_off }
 import ./firing { Ending, Firing }
 import ./model { Model, ending_decides }
-import ./units { Minutes }
+import ./units { Minutes, degree, max_celsius }
 
 pub data Forecast { ending: Ending, final_hold: Minutes, ends_in: Minutes, opens_in: Minutes }
 
@@ -28,13 +28,23 @@ pub fn of(firing_now: Firing, chamber_now: Chamber) -> Forecast {
   claim (result.ending is :matured) == start.will_mature()
   claim result.comes_true_of(start)
 
+  // Every firing ends and every kiln cools, so no request can hang the server here.
+  claim terminates
+
   var firing = copy firing_now, chamber = chamber_now
 
-  // In each minute the coldest zone climbs, a hold goes on or the kiln is stuck. All have limits.
+  // In each minute the kiln is stuck, it does heat work or its coldest zone climbs. All have
+  // limits.
   var ends_in = 0
   while firing.is_running() {
     invariant ends_in >= 0 and model.of(firing, chamber) == start.after(ends_in, true)
     invariant is_firing_until(start, ends_in)
+    decreases (
+      if firing.is_running() { 1 } else { 0 },
+      max(12 * 60 - firing.minutes_stuck, 0),
+      max(2 * firing.ideal.work - firing.work[0], 0),
+      max_celsius * degree - chamber.coldest(),
+    )
 
     firing.heat(edit chamber)
     ends_in += 1
@@ -45,6 +55,7 @@ pub fn of(firing_now: Firing, chamber_now: Chamber) -> Forecast {
   while not chamber.is_cool() {
     invariant opens_in >= ends_in and model.of(firing, chamber) == start.after(opens_in, true)
     invariant is_latched_until(start, opens_in)
+    decreases chamber.hottest()
 
     chamber.pass_minute(elements_off)
     opens_in += 1
