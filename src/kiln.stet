@@ -227,6 +227,7 @@ pub fn Kiln.advance(edit self, minutes: Minutes) {
   spec has_power = (old self).has_power()
   claim @model() == start.after(minutes, has_power)
   claim @minute == old @minute + minutes
+  claim (@firing is none) == (old @firing is none)
 
   // In none of them is a piece heated faster than its limit.
   claim every minute in 0..minutes {
