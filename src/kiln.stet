@@ -171,6 +171,8 @@ pub fn Kiln.open(edit self) {
 pub fn Kiln.has_power(self) -> Bool { @outage is none }
 
 pub fn Kiln.cut_power(edit self) {
+  claim not @has_power() and @model() == (old self).model()
+
   if @has_power() {
     @outage = Outage { since: @minute, interrupted_firing: @is_firing() }
   }

@@ -8,6 +8,15 @@ pub data Pace { speed: Speed = 0, played_until: Moment = Moment.epoch() }
 
 // Returns the whole kiln minutes that have passed, and counts them as played.
 pub fn Pace.take_due(edit self, now: Moment) -> Minutes {
+  claim @speed == old @speed and (@speed > 0 or result == 0)
+
+  // No minute is played early, twice or not at all: less than one is left over for next time.
+  claim if @speed > 0 {
+    length = 60_000_000 / @speed
+    @played_until.micros() == min(old @played_until, now).micros() + result * length
+      and 0 <= now.micros() - @played_until.micros() < length
+  }
+
   if @speed == 0 { return 0 }
 
   // If the real clock is set back, the kiln goes on from there and doesn't wait for it.

@@ -1,18 +1,36 @@
 // Moves the kiln on as real time passes, whether or not anyone is connected.
 import tasks
 import server/rules
+import ./kiln { Kiln }
 import ./pace { Pace, Speed }
 import ./state { database }
+import ./units { Minutes }
 
 // The time for which the server was down is played as a power cut, at the speed that it had then.
 pub fn resume(speed: Speed) {
   database.change(rules.no_caller(), (state, tx) => {
-    had_power = state.kiln.has_power()
-    state.kiln.cut_power()
-    state.kiln.advance(state.pace.take_due(tx.now))
-    if had_power { _ = state.kiln.restore_power() }
+    play_downtime(edit state.kiln, state.pace.take_due(tx.now))
     state.pace = Pace { speed, played_until: tx.now }
   })
+}
+
+fn play_downtime(edit kiln: Kiln, minutes: Minutes) {
+  // Each minute passes without power, and a cut that a caller began isn't ended.
+  spec unpowered = (old kiln).model().after(minutes, has_power: false)
+  claim kiln.minute == old kiln.minute + minutes and kiln.has_power() == (old kiln).has_power()
+
+  // If the power is back, the firing goes on exactly when it can still mature.
+  claim kiln.model()
+    == if kiln.has_power() and unpowered.is_firing() and not unpowered.will_mature() {
+      unpowered.ended_as(:abandoned)
+    } else {
+      unpowered
+    }
+
+  had_power = kiln.has_power()
+  kiln.cut_power()
+  kiln.advance(minutes)
+  if had_power { _ = kiln.restore_power() }
 }
 
 // The pace is saved with the kiln, so after a failed save no minute is lost or played twice.
