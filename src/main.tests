@@ -144,3 +144,39 @@ test "whatever fails, confirmed heat work is kept, and the load is finished" {
     expect show(["state", "held", "work"]) == "state=cooling held=40 work=100,100,100"
   })
 }
+
+test "whatever fails, the kiln's clock neither loses a minute nor plays one twice" {
+  with_server_at(1, () => {
+    started = Clock.now()
+    wait(58s)
+    simulate(() => wait(4s))
+
+    // This looks halfway through a minute, so the time that the server took to start can't matter.
+    minutes = (Clock.now() - started).seconds() / 60 + 1
+    wait(started + 1m * minutes + 30s - Clock.now())
+    expect show(["minute"]) == "minute={minutes}"
+  })
+}
+
+test "restarts that are less than a minute apart don't stop the kiln's clock" {
+  with_server_at(1, () => {
+    for _ in 0..5 {
+      power_loss()
+      wait(40s)
+      start([])
+    }
+
+    expect show(["minute"]) == "minute=3"
+  })
+}
+
+test "downtime is played at the old speed, and the new one starts from the restart" {
+  (speed, played) = each((0, 0), (1, 10))
+  with_server_at(speed, () => {
+    power_loss()
+    wait(10m + 30s)
+    start(["--listen", "127.0.0.1:8090", "--speed", "6"])
+    wait(25s)
+    expect show(["minute"]) == "minute={played + 2}"
+  })
+}

@@ -10,7 +10,9 @@ import ./units { Minutes }
 pub fn resume(speed: Speed) {
   database.change(rules.no_caller(), (state, tx) => {
     play_downtime(edit state.kiln, state.pace.take_due(tx.now))
-    state.pace = Pace { speed, played_until: tx.now }
+
+    // Part of a minute is carried over, or frequent restarts would stop the kiln's clock.
+    if speed != state.pace.speed { state.pace = Pace { speed, played_until: tx.now } }
   })
 }
 
