@@ -234,3 +234,10 @@ test "a cut outside a firing needs no decision, but a firing can't start during 
   kiln.send_all(["CUT", "OPEN", "PIECE 5 dry"])
   expect kiln.send("FIRE {glaze}") == "ERR no_power"
 }
+
+test "a load that was chilled and taken out during a cut leaves nothing to decide" {
+  var kiln = kiln_without_power(cut_at: 650, minutes: 5_000)
+  kiln.send_all(["OPEN", "PIECE 5 dry"])
+  expect kiln.send("RESTORE") == "OK"
+  expect kiln.show(["state", "power", "decision"]) == "state=loading power=on"
+}

@@ -1,6 +1,9 @@
 // These tests run the real main on a simulated network, disk and clock.
 import tasks
-import server/scenarios { power_loss, send_sigterm, set_disk_fault, start, wait, write_bytes }
+import server/scenarios { kill, power_loss, send_sigterm, set_disk_fault, start, wait, write_bytes }
+import ./commands
+import ./kiln { Kiln }
+import ./protocol
 
 with scenarios
 
@@ -178,5 +181,70 @@ test "downtime is played at the old speed, and the new one starts from the resta
     start(["--listen", "127.0.0.1:8090", "--speed", "6"])
     wait(25s)
     expect show(["minute"]) == "minute={played + 2}"
+  })
+}
+
+// ## Crashes
+
+test "a monitor isn't shown progress that a crash could take back" {
+  with_server(() => {
+    fire_for(650)
+    set_disk_fault(:slow(5s))
+    expect write_bytes("therapist", "ADVANCE 10\n", 1s).bytes().is_empty()
+    shown = show(["minute", "work"])
+    expect shown == "minute=650 work=70,70,70"
+
+    power_loss()
+    set_disk_fault(:ok)
+    start([])
+    expect [shown, "minute=660 work=85,85,85"].has(show(["minute", "work"], "later"))
+  })
+}
+
+table Step     | line: Str {
+  add_piece    | "PIECE 6 damp"
+  fire         | fire_glaze
+  wait_briefly | "ADVANCE 20"
+  wait_hours   | "ADVANCE 320"
+  wait_days    | "ADVANCE 3000"
+  cut          | "CUT"
+  restore      | "RESTORE"
+  weaken       | "ELEMENT bottom 40"
+  repair       | "ELEMENT bottom 100"
+  stop         | "STOP"
+  open         | "OPEN"
+}
+
+type Crash = survived | killed | lost_power
+
+// What the server should reply, from a kiln that's never saved or read back.
+fn Kiln.reply_to(edit self, line: Str) -> Text {
+  match protocol.parse(line) {
+    :query(query) => commands.answer(self, query)
+    :command(command) => commands.run(edit self, command) catch refusal { "ERR {refusal.words()}" }
+  }
+}
+
+test "whatever was confirmed is still true after any crash" (steps: [(Step, Crash); 8]) {
+  set_time_limit(120s)
+  with_server(() => {
+    var kiln = Kiln(), connection = 0
+    for line in ["PIECE 6 damp", fire_glaze, "ADVANCE 320"] {
+      expect send(line, "0") == kiln.reply_to(line)
+    }
+
+    for (step, crash) in steps {
+      expect send(step.line, "{connection}") == kiln.reply_to(step.line)
+      if crash is :survived { continue }
+      if crash is :killed { kill() } else { power_loss() }
+      start([])
+      connection += 1
+      if kiln.has_power() {
+        kiln.cut_power()
+        _ = kiln.restore_power()
+      }
+
+      expect send("STATUS", "{connection}") == kiln.reply_to("STATUS")
+    }
   })
 }
