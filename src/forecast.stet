@@ -54,7 +54,6 @@ pub fn of(firing_now: Firing, chamber_now: Chamber) -> Forecast {
   var opens_in = ends_in
   while not chamber.is_cool() {
     invariant opens_in >= ends_in and model.of(firing, chamber) == start.after(opens_in, true)
-    invariant is_latched_until(start, opens_in)
     decreases chamber.hottest()
 
     chamber.pass_minute(elements_off)

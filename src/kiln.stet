@@ -248,7 +248,6 @@ pub fn Kiln.advance(edit self, minutes: Minutes) {
   for played in 0..minutes {
     invariant @model() == start.after(played, has_power)
     invariant if is_unheated { not (@is_firing() and has_power) }
-    invariant if is_unheated { @chamber.is_no_hotter_than(start.chamber) }
 
     // Nothing more can happen in a cold, idle kiln, so a long wait costs no more than a firing.
     if not @is_firing() and @chamber.is_at_room_temperature() {
@@ -282,9 +281,12 @@ fn Kiln.pass_minute(edit self) {
     if @outage is not none { return firing.coast(edit @chamber) }
 
     // Each zone climbs no faster than the program, which is within the limits wherever the zone is.
-    proof suits_throughout(firing.program, @pieces, @chamber.temperatures[0])
-    proof suits_throughout(firing.program, @pieces, @chamber.temperatures[1])
-    proof suits_throughout(firing.program, @pieces, @chamber.temperatures[2])
+    proof {
+      suits_throughout(firing.program, @pieces, @chamber.temperatures[0])
+      suits_throughout(firing.program, @pieces, @chamber.temperatures[1])
+      suits_throughout(firing.program, @pieces, @chamber.temperatures[2])
+    }
+
     firing.heat(edit @chamber)
   } else {
     @chamber.pass_minute(elements_off)

@@ -156,6 +156,7 @@ proof fn next_is_gentle(now: Model, has_power: Bool, pieces: [Piece]) {
   }
 }
 
+// A program that suits the load is within its limits in every minute, however many are played.
 pub proof fn stays_gentle(start: Model, has_power: Bool, pieces: [Piece], minutes: Int) {
   require start.suits(pieces), minutes >= 0
 
@@ -189,8 +190,6 @@ pub proof fn ending_decides(start: Model, minutes: Int) {
 
   claim start.will_mature() == (start.after(minutes, true).ending() == :matured)
 
-  spec reached = Wait { minutes }
-  prove start.after(reached.minutes, true) == start.after(minutes, true)
   prove every wait: Wait {
     if start.after(wait.minutes, true).ending() == :matured {
       start.after(minutes, true).ending() == :matured
@@ -204,6 +203,7 @@ pub proof fn ending_decides(start: Model, minutes: Int) {
   }
 }
 
+// Nothing more happens in a kiln that's cold and isn't firing.
 pub proof fn stays_idle(start: Model, has_power: Bool, from: Int, until: Int) {
   require 0 <= from <= until
   require not start.after(from, has_power).is_firing()
