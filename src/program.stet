@@ -55,6 +55,12 @@ pub data TooFast { index: Size, limit: Rate }
 pub fn Program.find_too_fast(self, pieces: [Piece]) -> TooFast? {
   claim (result is none) == @suits(pieces)
 
+  // There's a temperature at which the program really would climb faster than a piece may.
+  claim if result is some(fault) {
+    @rate_at(@start_of(fault.index)) is some(rate)
+      and any piece in pieces { rate > piece.limit_at(@start_of(fault.index)) }
+  }
+
   for index, segment in @segments {
     if clay.limit_at(pieces, @start_of(index)) is some(limit) and segment.rate > limit {
       return TooFast { index, limit }
