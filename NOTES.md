@@ -8,12 +8,13 @@
 
 ## Rules that must always hold
 1. A program that would heat any piece faster than its limit is refused.
-2. No piece is ever heated faster than its limit, even while the kiln recovers from a power cut.
+2. No piece is ever heated faster than its limit, even while the kiln recovers from a power cut, and no hold is cut short to start the next segment.
 3. A power cut never erases heat work, and never repeats a completed segment or a minute of a hold.
 4. The lid stays latched during a firing, and afterward until every zone is cool.
 5. A load is called matured only when every zone has had the program's heat work, and then the heating stops.
 6. After a power cut, the firing goes on only if the load can still be finished.
 7. What the server has confirmed or shown is still true after a crash.
+8. Only time changes a temperature, and a piece stays in the kiln until the whole load is taken out.
 
 ## Other rules
 - There's one kiln, which all callers share, in a room at 20 °C. It has no controlled cooling.
@@ -25,7 +26,7 @@
 - A firing that has ended can't be resumed. Once the load is taken out, firing it again starts from no heat work.
 - A ramp that starts below 120 °C has the drying limit for its whole length, so a damp load needs a segment that ends at 120 °C or above before it can speed up.
 - No zone is heated to more than 15 °C above the coldest, so a weak element slows the whole kiln.
-- A hold begins when one zone is at its temperature and the others are within 15 °C. Earlier holds count only such minutes. The final hold, once begun, counts every minute with power, including reheating.
+- A hold begins when one zone is at its temperature and the others are within 15 °C. Earlier holds count only the minutes that begin that way. The final hold, once begun, counts every minute with power, including reheating.
 - After a cut, each zone climbs back at the rate that the program gave for its temperature, without stopping for finished holds.
 - A forecast supposes that the elements stay as they are, and that the power is on from now. The controller always knows each element's strength.
 - Every restart is a power cut, however short, and is played at the speed that the server had before. It doesn't end a cut that a caller began. Part of a minute is carried over it, unless the speed changes.

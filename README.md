@@ -65,10 +65,16 @@ A refusal changes nothing, and is `ERR` with one of `bad_arguments`, `full`, `em
 
 ## What's proved
 These hold for the simulated kiln, for every load, program and order of events.
-- A load is never fired by a program that's too fast for one of its pieces, and no other program is called too fast.
-- In no minute does a zone rise by more than any piece's limit, even while it recovers from a cut.
-- Until the load is taken out, its heat work never falls, its program never goes back a segment or a minute of a hold, and a firing that has ended never restarts. A minute without power uses up none of the program.
-- The lid opens exactly when no firing is running and every zone is at 50 °C or below.
-- A load is called matured only if every zone's measured heat work has reached the target and none has reached twice that. Once every zone has reached it, or one has doubled it, nothing gets hotter.
+- **Programs.** A load is never fired by a program that's too fast for one of its pieces, and no other program is called too fast. With power, a waiting load is fired by every program that suits it and will mature it, and by no other.
+- **Heating.** In no minute does a zone rise by more than any piece's limit, even while it recovers from a cut. Advancing the clock plays each of its minutes exactly once, and nothing else changes a temperature.
+- **Holds.** A minute counts toward a hold once at most, and toward an earlier hold only if it began at temperature. The program moves to the next segment only when all of the hold has been served.
+- **Power cuts.** Until the load is taken out, its heat work never falls, its program never goes back a segment or a minute of a hold, and a firing that has ended never restarts. A minute without power uses up none of the program.
+- **The decision.** When the power returns, a firing is resumed exactly when going on would mature it, if the power stays on and the elements stay as they are. The same goes for a restart. A running firing has never been chilled: once a zone has been to 800 °C, it ends in the minute that any zone falls below 573 °C.
+- **The end.** Every firing that has power comes to an end. A load is called matured only if every zone's heat work has reached the target and none has reached twice that. Once a firing has ended, nothing gets hotter.
+- **The lid.** It opens exactly when no firing is running and every zone is at 50 °C or below.
+- **Forecasts.** If the power stays on and the elements stay as they are, the outcome, the end of the heating and the opening time come true to the minute.
+- **Saves.** No command, tick of the clock or restart can save a firing that's been set back, drop or swap a piece without unloading the kiln, unload a latched kiln or set the clock back. The temperatures and the progress that it saves are just what the minutes on the clock have made of them. All but that last rule are also checked on every save.
 
-The rest is only tested: measuring heat work and working out its target, the kiln's physics, the forecasts, the decision after a cut, reading requests and writing replies, keeping time, and that confirmed commands survive crashes and a failing disk. Every save is also checked at run time, and refused if it would set a firing back or unload a latched kiln.
+Each minute of a firing is proved to follow the rules in src/model.stet, which are written separately from the controller, and "would mature" means by those rules. So the proofs can't tell whether the rules suit real clay (see NOTES.md). They also take three things as given, which are only tested: the kiln's physics, the heat work of a minute at each temperature, and a program's target. Generated nights compare those with a plain kiln that shares no code with the real one.
+
+The rest is only tested too: the expected length of the final hold, reporting weak elements, reading requests and writing replies, and that whatever was confirmed or shown survives crashes and a failing disk. Counting the minutes that are due by the real clock is proved, but that the server then plays them is only tested.
