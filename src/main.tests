@@ -1,6 +1,8 @@
 // These tests run the real main on a simulated network, disk and clock.
 import tasks
-import server/scenarios { kill, power_loss, send_sigterm, set_disk_fault, start, wait, write_bytes }
+import server/scenarios {
+  kill, move_clock, power_loss, send_sigterm, set_disk_fault, start, wait, write_bytes,
+}
 import ./commands
 import ./kiln { Kiln }
 import ./protocol
@@ -181,6 +183,28 @@ test "downtime is played at the old speed, and the new one starts from the resta
     start(["--listen", "127.0.0.1:8090", "--speed", "6"])
     wait(25s)
     expect show(["minute"]) == "minute={played + 2}"
+  })
+}
+
+test "a cut that the clock hasn't caught up with still chills the load" {
+  with_server_at(1, () => {
+    fire_for(650)
+    expect send("CUT") == "OK"
+
+    // This is how it looks to a server whose machine has slept.
+    move_clock(5h)
+    expect send("RESTORE") == "OK decision=abandoned"
+    expect show(["outcome", "last_cut"]) == "outcome=chilled last_cut=300"
+  })
+}
+
+test "the minutes before a shutdown aren't counted as downtime" {
+  with_server_at(1, () => {
+    fire_for(100)
+    move_clock(10m)
+    send_sigterm()
+    start([])
+    expect show(["minute", "held", "last_cut"]) == "minute=110 held=10 last_cut=0"
   })
 }
 
