@@ -249,6 +249,13 @@ fn Kiln.reply_to(edit self, line: Str) -> Text {
   }
 }
 
+// A restart is a power cut, but doesn't end one that a caller began.
+fn Kiln.restart(edit self) {
+  if not @has_power() { return }
+  @cut_power()
+  _ = @restore_power()
+}
+
 test "whatever was confirmed is still true after any crash" (steps: [(Step, Crash); 8]) {
   set_time_limit(120s)
   with_server(() => {
@@ -263,9 +270,49 @@ test "whatever was confirmed is still true after any crash" (steps: [(Step, Cras
       if crash is :killed { kill() } else { power_loss() }
       start([])
       connection += 1
-      if kiln.has_power() {
-        kiln.cut_power()
-        _ = kiln.restore_power()
+      kiln.restart()
+      expect send("STATUS", "{connection}") == kiln.reply_to("STATUS")
+    }
+  })
+}
+
+// ## Falling behind the real clock
+
+type Span = Int where 0 <= it <= 300
+
+// What the timekeeper has made of a span by the time that the next thing happens.
+type Lag = caught_up | not_yet_woken | could_not_save
+
+type Happening = command(Step) | restart
+
+fn pass(minutes: Span, lag: Lag) {
+  if lag is :could_not_save { set_disk_fault(:full) }
+  move_clock(1m * minutes)
+  if lag is not :not_yet_woken { wait(2s) }
+  set_disk_fault(:ok)
+}
+
+// The scene itself takes less than a minute, so only the spans move the kiln's clock.
+test "everything happens at its own minute, however far behind the timekeeper is" (
+  events: [(Span, Lag, Happening); 6],
+) {
+  set_time_limit(120s)
+  with_server_at(1, () => {
+    var kiln = Kiln(), connection = 0
+    for line in ["PIECE 6 damp", fire_glaze, "ADVANCE 320"] {
+      expect send(line, "0") == kiln.reply_to(line)
+    }
+
+    for (minutes, lag, happening) in events {
+      pass(minutes, lag)
+      kiln.advance(minutes)
+      match happening {
+        :command(step) => expect send(step.line, "{connection}") == kiln.reply_to(step.line)
+        :restart => {
+          start([])
+          connection += 1
+          kiln.restart()
+        }
       }
 
       expect send("STATUS", "{connection}") == kiln.reply_to("STATUS")
