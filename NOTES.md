@@ -29,6 +29,8 @@
 - A hold begins when one zone is at its temperature and the others are within 15 °C. Earlier holds count only the minutes that begin that way. The final hold, once begun, counts every minute with power, including reheating.
 - After a cut, each zone climbs back at the rate that the program gave for its temperature, without stopping for finished holds.
 - A forecast supposes that the elements stay as they are, and that the power is on from now. The controller always knows each element's strength.
+- A command takes effect after every minute that had passed when it arrived. `STATUS` and `CHECK` go by the last minute that was saved, which is up to a real second behind, or more while the disk is full.
+- Downtime runs from the last minute that was saved. A clean shutdown saves every minute first, if it can.
 - Every restart is a power cut, however short, and is played at the speed that the server had before. It doesn't end a cut that a caller began. Part of a minute is carried over it, unless the speed changes.
 - If the real clock is set back, the kiln's clock goes on from where it was. If it's set forward, the kiln plays the extra time.
 - A repeated `CUT` or `RESTORE` changes nothing. The lid and `STOP` work without power.

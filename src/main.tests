@@ -198,6 +198,26 @@ test "a cut that the clock hasn't caught up with still chills the load" {
   })
 }
 
+test "callers who catch the clock up at once play each minute once" {
+  with_server_at(1, () => {
+    move_clock(10m)
+    replies = simulate(only: [], () => tasks.map_index(3, i => send("ADVANCE 1", "client-{i}")))
+    expect replies.sorted() == [11, 12, 13].map(minute => "OK minute={minute}")
+  })
+}
+
+test "a command is refused if the minutes before it can't be saved" {
+  with_server_at(1, () => {
+    fire_for(650)
+    set_disk_fault(:full)
+    move_clock(30m)
+    expect send("STOP") == "ERR not_saved"
+    set_disk_fault(:ok)
+    expect send("STOP") == "ERR not_firing"
+    expect show(["outcome"]) == "outcome=matured"
+  })
+}
+
 test "the minutes before a shutdown aren't counted as downtime" {
   with_server_at(1, () => {
     fire_for(100)

@@ -8,6 +8,7 @@ import ./commands
 import ./protocol
 import ./refusal { Refusal }
 import ./state { database }
+import ./timekeeper
 
 const max_line_size = 1_024
 
@@ -42,6 +43,8 @@ fn respond(line: [u8]) -> Text {
   match protocol.parse(line) {
     :query(query) => commands.answer(database.state().kiln, query)
     :command(command) => {
+      // The minutes that have already passed belong to the kiln as it was before the command.
+      timekeeper.catch_up()
       database.change(rules.no_caller(), (state, _) => commands.run(edit state.kiln, command))
     }
   }

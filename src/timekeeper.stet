@@ -35,14 +35,22 @@ fn play_downtime(edit kiln: Kiln, minutes: Minutes) {
   if had_power { _ = kiln.restore_power() }
 }
 
-// The pace is saved with the kiln, so after a failed save no minute is lost or played twice.
+// Plays the minutes that are due. The pace is saved with the kiln, so after a failed save no minute
+// is lost or played twice.
+pub fn catch_up() {
+  if not database.state().pace.needs_update(Clock.now()) { return }
+  database.change(rules.no_caller(), (state, tx) => {
+    state.kiln.advance(state.pace.take_due(tx.now))
+  })
+}
+
 pub fn keep_time() {
-  while tasks.sleep(1s) is :woke {
-    if not database.state().pace.needs_update(Clock.now()) { continue }
-    database.change(rules.no_caller(), (state, tx) => {
-      state.kiln.advance(state.pace.take_due(tx.now))
-    }) catch e {
-      Log.line("can't save the kiln's progress: {e}")
-    }
-  }
+  while tasks.sleep(1s) is :woke { tick() }
+
+  // The next start plays any minutes that are left as a power cut.
+  as_cleanup(() => tick())
+}
+
+fn tick() {
+  catch_up() catch e { Log.line("can't save the kiln's progress: {e}") }
 }
