@@ -1,7 +1,7 @@
 // These tests run the real main on a simulated network, disk and clock.
 import tasks
 import server/scenarios {
-  kill, move_clock, power_loss, send_sigterm, set_disk_fault, start, wait, write_bytes,
+  kill, move_clock, power_loss, run_command, send_sigterm, set_disk_fault, start, wait, write_bytes,
 }
 import ./commands
 import ./kiln { Kiln }
@@ -225,6 +225,31 @@ test "the minutes before a shutdown aren't counted as downtime" {
     send_sigterm()
     start([])
     expect show(["minute", "held", "last_cut"]) == "minute=110 held=10 last_cut=0"
+  })
+}
+
+// ## Starts that fail
+
+// Stops the server, and gives its port to one that has another kiln.
+fn hand_over_port() {
+  start(["--listen", "127.0.0.1:8090", "--data", "other", "--speed", "0"])
+}
+
+fn start_at(speed: Int) { start(["--listen", "127.0.0.1:8090", "--speed", "{speed}"]) }
+
+fn fail_to_start_at(speed: Int) {
+  failed = run_command("--listen 127.0.0.1:8090 --speed {speed}")
+  expect failed.exit_code == 1 and failed.stderr.contains("can't listen")
+}
+
+test "a start that can't listen doesn't set the speed of the downtime" {
+  with_server_at(0, () => {
+    fire_for(650)
+    hand_over_port()
+    fail_to_start_at(3_600)
+    wait(5s)
+    start_at(0)
+    expect show(["minute", "last_cut", "decision"]) == "minute=650 last_cut=0 decision=resumed"
   })
 }
 
