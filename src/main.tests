@@ -5,6 +5,7 @@ import server/scenarios {
 }
 import ./commands
 import ./kiln { Kiln }
+import ./pace { Speed }
 import ./protocol
 
 with scenarios
@@ -250,6 +251,34 @@ test "a start that can't listen doesn't set the speed of the downtime" {
     wait(5s)
     start_at(0)
     expect show(["minute", "last_cut", "decision"]) == "minute=650 last_cut=0 decision=resumed"
+  })
+}
+
+test "a downtime is one cut at the old speed, whatever starts fail during it" (
+  attempts: [(Span, Speed); 2],
+  last_span: Span,
+) {
+  set_time_limit(120s)
+  old_speed = each(0, 1)
+  with_server_at(old_speed, () => {
+    var kiln = Kiln()
+    for line in ["PIECE 6 damp", fire_glaze, "ADVANCE 650"] {
+      expect send(line) == kiln.reply_to(line)
+    }
+
+    hand_over_port()
+    kiln.cut_power()
+    for (span, speed) in attempts {
+      move_clock(1m * span)
+      kiln.advance(span * old_speed)
+      fail_to_start_at(speed)
+    }
+
+    move_clock(1m * last_span)
+    kiln.advance(last_span * old_speed)
+    start_at(0)
+    _ = kiln.restore_power()
+    expect send("STATUS", "later") == kiln.reply_to("STATUS")
   })
 }
 
