@@ -32,5 +32,6 @@
 - A command takes effect after every minute that had passed when it arrived. `STATUS` and `CHECK` go by the last minute that was saved, which is up to a real second behind, or more while the disk is full.
 - Downtime runs from the last minute that was saved. A clean shutdown saves every minute first, if it can.
 - Every restart is a power cut, however short, and is played at the speed that the server had before. It doesn't end a cut that a caller began. Part of a minute is carried over it, unless the speed changes.
+- A start that can't listen, or can't save, exits with 1. It isn't a restart, so the downtime goes on at the old speed.
 - If the real clock is set back, the kiln's clock goes on from where it was. If it's set forward, the kiln plays the extra time.
 - A repeated `CUT` or `RESTORE` changes nothing. The lid and `STOP` work without power.

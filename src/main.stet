@@ -18,12 +18,23 @@ data Options is cli.Cli {
   speed: Speed = 1,     // kiln minutes for each real minute, or 0 to move only by ADVANCE
 }
 
-fn serve(address: net.Address) {
+// The power is back only once the server has its port, so a start that fails leaves the kiln alone.
+// No caller is let in until this returns.
+fn begin(options: Options, port: Int) {
+  timekeeper.resume(options.speed) catch e {
+    Log.line("can't save the kiln's restart: {e}")
+    tasks.quit(1)
+  }
+
+  Console.line("listening on {options.listen.line_with_port(port)}")
+}
+
+fn serve(options: Options) {
   has_listened = listener.serve(
-    address.host,
-    address.port,
+    options.listen.host,
+    options.listen.port,
     talk.options,
-    port => Console.line("listening on {address.line_with_port(port)}"),
+    port => begin(options, port),
     connection => talk.handle_connection(edit connection),
     talk.send_goodbye,
     background: timekeeper.keep_time,
@@ -35,8 +46,5 @@ fn main() {
   system.private_file_modes()
   options = cli.read<Options>("kiln")
   folder: Path = options.data?.path() else "data"
-  with saved_state.Store = database.open_in(folder) {
-    timekeeper.resume(options.speed)
-    database.upkeep().run(() => serve(options.listen))
-  }
+  with saved_state.Store = database.open_in(folder) { database.upkeep().run(() => serve(options)) }
 }

@@ -282,6 +282,42 @@ test "a downtime is one cut at the old speed, whatever starts fail during it" (
   })
 }
 
+test "a start that can't save its downtime serves nobody" {
+  with_server_at(1, () => {
+    fire_for(650)
+    send_sigterm()
+    move_clock(10m)
+    set_disk_fault(:full)
+    failed = run_command("--listen 127.0.0.1:8090")
+    expect failed.exit_code == 1 and failed.stdout.is_empty()
+    expect failed.stderr.contains("can't save the kiln's restart")
+    set_disk_fault(:ok)
+    start([])
+    expect show(["minute", "last_cut"]) == "minute=660 last_cut=10"
+  })
+}
+
+test "callers who connect during a slow start wait until the downtime has been played" {
+  with_server_at(1, () => {
+    fire_for(650)
+    power_loss()
+    move_clock(5h)
+    set_disk_fault(:slow(1s))
+    tasks.all(
+      () => start([]),
+      () => {
+        var reply = ""
+        while reply.is_empty() {
+          wait(100ms)
+          reply = show(["minute", "decision"])
+        }
+
+        expect reply == "minute=950 decision=abandoned"
+      },
+    )
+  })
+}
+
 // ## Crashes
 
 test "a monitor isn't shown progress that a crash could take back" {
