@@ -187,6 +187,16 @@ test "downtime is played at the old speed, and the new one starts from the resta
   })
 }
 
+test "a server that was left mid-firing at top speed starts promptly a year later" {
+  with_server_at(3_600, () => {
+    fire_for(100)
+    power_loss()
+    move_clock(24h * 365)
+    start([])
+    expect show(["state", "segment", "decision"]) == "state=ramping segment=1/3 decision=resumed"
+  })
+}
+
 test "a cut that the clock hasn't caught up with still chills the load" {
   with_server_at(1, () => {
     fire_for(650)
