@@ -130,6 +130,32 @@ test "no night harms the load or makes the controller lie" (
   watcher.finish()
 }
 
+// Downtime has no limit, so a wait can't cost more than the minutes in which something happens.
+test "after any night, a wait of ages ends at once and leaves the kiln as it settled" (
+  load: Load,
+  events: [(Span, Event); 3],
+) {
+  set_time_limit(120s)
+  var watcher = Watcher(load)
+  for (span, event) in events {
+    for _ in 0..span { watcher.pass_minute() }
+    watcher.apply(event)
+  }
+
+  ages = 1_000_000_000_000
+  var aged = copy watcher.kiln
+  aged.advance(ages)
+  expect aged.minute == watcher.kiln.minute + ages
+
+  while (watcher.kiln.is_firing() and watcher.kiln.has_power())
+      or watcher.plain.temperatures != [20 * 60; 3] {
+    watcher.pass_minute()
+  }
+
+  watcher.pass_minute()
+  expect aged.chamber == watcher.kiln.chamber and aged.firing == watcher.kiln.firing
+}
+
 test "a sound kiln matures its load after a half-hour cut at any point" {
   load = Load { thickness: 8, is_damp: true, peak: 1220, drying_hold: 30, final_hold: 20 }
   var watcher = Watcher(load)
