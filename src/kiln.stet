@@ -249,13 +249,14 @@ pub fn Kiln.advance(edit self, minutes: Minutes) {
     invariant @model() == start.after(played, has_power)
     invariant if is_unheated { not (@is_firing() and has_power) }
 
-    // Nothing more can happen in a cold, idle kiln, so a long wait costs no more than a firing.
-    if not @is_firing() and @chamber.is_at_room_temperature() {
-      proof stays_idle(start, has_power, played, minutes)
+    @pass_minute()
+
+    // Nothing more can happen in a cold kiln that isn't being heated, even if a firing is waiting
+    // for power. So a long wait costs no more than a firing.
+    if not (@is_firing() and @has_power()) and @chamber.is_at_room_temperature() {
+      proof stays_idle(start, has_power, played + 1, minutes)
       break
     }
-
-    @pass_minute()
   }
 
   @minute += minutes

@@ -203,10 +203,10 @@ pub proof fn ending_decides(start: Model, minutes: Int) {
   }
 }
 
-// Nothing more happens in a kiln that's cold and isn't firing.
+// Once a minute has left the kiln cold and unheated, nothing more happens in it.
 pub proof fn stays_idle(start: Model, has_power: Bool, from: Int, until: Int) {
-  require 0 <= from <= until
-  require not start.after(from, has_power).is_firing()
+  require 1 <= from <= until
+  require not (start.after(from, has_power).is_firing() and has_power)
   require start.after(from, has_power).chamber.is_at_room_temperature()
 
   claim start.after(until, has_power) == start.after(from, has_power)
