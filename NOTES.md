@@ -4,7 +4,12 @@
 - **Who states a piece's limit?** The spec says "their stated limit", but has callers enter only the thickness. The server works a limit out from thickness and dampness, and a caller may state one too. The lower applies.
 - **When can't a load be finished?** The spec doesn't say. Here it's when the clay has been to 800 °C and has since cooled below 573 °C, where reheating may crack it, or when the elements can't give every zone its heat work evenly and in time.
 - **Are the numbers right for this art room?** The limits, the heat work curve and the kiln's power and losses are plausible, but weren't measured. A potter should check them before anyone copies them to a real kiln.
-- **Should callers sign in?** The spec names no accounts and the kiln isn't real, so anyone who can connect may send any command.
+- **Should callers sign in?** The spec names no accounts and the kiln isn't real, so anyone who can connect may send any command, even a `STOP` that can't be undone.
+- **Should a load that's fired again keep its heat work?** The spec says that an outage never erases it. But a load that a cut chilled at 87% starts from nothing once it's taken out and entered again, and gets the whole program. To carry it over, pieces would need names.
+- **Should a restart be able to abandon a load?** It's decided like any cut, however short. So a restart while an element is too weak ends the firing for good, though without the restart the element could have been repaired in time. It could wait for a caller instead.
+- **Is an uneven load `matured`?** Here it is until a zone has twice its heat work. With the bottom element at 60%, README.md's program is accepted and ends as `matured` with `work=167,167,100`. A lower limit would refuse or abandon more loads.
+- **Is reheating part of the final hold?** Here it is, so after a long cut a status can say `state=holding` at 22 °C, and `final_hold=495/60`. It could say `ramping`, and count only the minutes at temperature.
+- **Should a monitor be told when the kiln's clock can't be trusted?** While the disk is full, `STATUS` repeats the last saved minute with no warning. And if the real clock is set back while the server is down, the cut seems that much shorter, so a chilled load may be resumed.
 
 ## Rules that must always hold
 1. A program that would heat any piece faster than its limit is refused.
@@ -34,4 +39,5 @@
 - Every restart is a power cut, however short, and is played at the speed that the server had before. It doesn't end a cut that a caller began. Part of a minute is carried over it, unless the speed changes.
 - A start that can't listen, or can't save, exits with 1. It isn't a restart, so the downtime goes on at the old speed.
 - If the real clock is set back, the kiln's clock goes on from where it was. If it's set forward, the kiln plays the extra time.
+- An empty line is an `unknown_command`. A line that's cut off, or takes over 30 seconds to arrive, isn't run, and the connection is closed.
 - A repeated `CUT` or `RESTORE` changes nothing. The lid and `STOP` work without power.

@@ -77,4 +77,6 @@ These hold for the simulated kiln, for every load, program and order of events.
 
 Each minute of a firing is proved to follow the rules in src/model.stet, which are written separately from the controller, and "would mature" means by those rules. So the proofs can't tell whether the rules suit real clay (see NOTES.md). They also take three things as given, which are only tested: the kiln's physics, the heat work of a minute at each temperature, and a program's target. Generated nights compare those with a plain kiln that shares no code with the real one.
 
-The rest is only tested too: the expected length of the final hold, reporting weak elements, reading requests and writing replies, and that whatever was confirmed or shown survives crashes and a failing disk. Counting the minutes that are due by the real clock is proved, but that the server then plays them is only tested.
+The rest is only tested too: the expected length of the final hold, the reported length of a cut, setting elements and reporting weak ones, reading each request and doing what it names, writing replies, and that whatever was confirmed or shown survives crashes and a failing disk.
+
+Counting the minutes that are due by the real clock is proved. It's only tested that the server then plays them, that it does so before each command, and that the ones it plays as a power cut are just its downtime.
