@@ -241,3 +241,62 @@ test "a load that was chilled and taken out during a cut leaves nothing to decid
   expect kiln.send("RESTORE") == "OK"
   expect kiln.show(["state", "power", "decision"]) == "state=loading power=on"
 }
+
+// ## The final hold
+
+test "reheating after a cut isn't shown or counted as the final hold" {
+  var kiln = kiln_without_power(cut_at: 640, minutes: 180)
+  expect kiln.show(["state", "held", "final_hold"]) == "state=paused held=10 final_hold=10/40"
+  kiln.send_all(["RESTORE"])
+  expect kiln.send("STATUS")
+    == "OK minute=820 state=ramping power=on lid=latched pieces=1 zones=649.2,702.1,676.8 "
+      + "elements=100,100,100 weak=none segment=3/3 held=10 work=65,66,66 outcome=matured "
+      + "final_hold=10/40 ends_at=1103 opens_at=2256 last_cut=180 decision=resumed"
+  kiln.send_all(["ADVANCE 100"])
+  expect kiln.show(["state", "held"]) == "state=ramping held=10"
+  kiln.send_all(["ADVANCE 183"])
+  expect kiln.show(["state", "held", "work", "final_hold"])
+    == "state=cooling held=10 work=100,108,108 final_hold=10/40"
+}
+
+test "a kiln that has gone cold in its final hold isn't holding" {
+  var kiln = loaded_kiln()
+  kiln.send_all(["FIRE 60:500:60", "ADVANCE 490", "CUT", "ADVANCE 1600", "RESTORE"])
+  expect kiln.show(["state", "zones", "held", "final_hold", "ends_at"])
+    == "state=ramping zones=20.0,20.4,20.0 held=10 final_hold=14/60 ends_at=2574"
+}
+
+test "the final hold stops counting while a weak element lets a zone fall behind" {
+  var kiln = kiln_firing_for(640)
+  kiln.send_all(["ELEMENT bottom 40", "ADVANCE 30"])
+  expect kiln.show(["state", "held", "outcome", "final_hold"])
+    == "state=ramping held=22 outcome=stalled final_hold=22/40"
+  kiln.send_all(["ELEMENT bottom 100", "ADVANCE 200"])
+  expect kiln.show(["state", "held", "work", "outcome", "final_hold"])
+    == "state=cooling held=28 work=124,124,100 outcome=matured final_hold=28/40"
+}
+
+test "an undisturbed night gets the final hold that was programmed" {
+  var kiln = kiln_firing_for(640)
+  expect kiln.show(["state", "held", "final_hold"]) == "state=holding held=10 final_hold=40/40"
+  kiln.send_all(["ADVANCE 30"])
+  expect kiln.show(["state", "held"]) == "state=cooling held=40"
+}
+
+test "the night in README.md goes as it's shown" {
+  var kiln = loaded_kiln()
+  expect kiln.send("FIRE 150:1220:40") == "ERR too_fast segment=1 limit=62"
+  expect kiln.send("FIRE {glaze}") == "OK ends_at=670 opens_at=1823"
+  expect kiln.send("ELEMENT bottom 75") == "OK"
+  expect kiln.send("ADVANCE 700") == "OK minute=700"
+  expect kiln.send("CUT") == "OK"
+  expect kiln.send("ADVANCE 20") == "OK minute=720"
+  expect kiln.send("RESTORE") == "OK decision=resumed"
+  expect kiln.send("STATUS")
+    == "OK minute=720 state=ramping power=on lid=latched pieces=1 zones=1137.0,1147.1,1142.4 "
+      + "elements=100,100,75 weak=bottom segment=3/3 held=30 work=94,95,81 outcome=matured "
+      + "final_hold=30/40 ends_at=778 opens_at=1927 last_cut=20 decision=resumed"
+  expect kiln.send("OPEN") == "ERR latched"
+  expect kiln.send("ADVANCE 1207") == "OK minute=1927"
+  expect kiln.send("OPEN") == "OK"
+}
