@@ -48,6 +48,9 @@ pub type Firing {
 
   claim every method { @follows(old self) }
 
+  // Only a minute with power uses up any of the program.
+  claim every method except [heat] { @index == (old self).index and @held == (old self).held }
+
 pub Firing is store.Row
 
 pub fn Firing.new(program: Program) -> Firing {
@@ -111,7 +114,7 @@ fn Firing.setpoint(self, temperature: Temperature, coldest: Temperature) -> Temp
 }
 
 // One zone has reached the segment's temperature, and the others are within 15 degrees of it.
-spec fn is_at(segment: Segment, chamber: Chamber) -> Bool {
+pub spec fn is_at(segment: Segment, chamber: Chamber) -> Bool {
   (any temperature in chamber.temperatures { temperature >= segment.celsius * degree })
     and every temperature in chamber.temperatures { temperature >= (segment.celsius - 15) * degree }
 }
@@ -128,11 +131,10 @@ pub fn Firing.heat(edit self, edit chamber: Chamber) {
       <= (@program.rate_at((old chamber).temperatures[zone]) else 0)
   }
 
-  // No hold is cut short. A minute counts once at most, and only if the kiln was at temperature or
-  // the final hold had begun. A segment is left only for the next, with all of its hold served.
+  // No hold is cut short. A minute counts once at most, and only if it began at temperature.
+  // A segment is left only for the next, with all of its hold served.
   spec segment = old @program.segments[@index]
-  spec has_begun_final_hold = old (@index == @program.segments.size - 1 and @held > 0)
-  spec served = old @held + if is_at(segment, old chamber) or has_begun_final_hold { 1 } else { 0 }
+  spec served = old @held + if is_at(segment, old chamber) { 1 } else { 0 }
   claim if @index == old @index {
     @held == served
   } else {

@@ -7,10 +7,12 @@ import ./units { Minutes, degree, max_celsius }
 
 pub data Forecast { ending: Ending, final_hold: Minutes, ends_in: Minutes, opens_in: Minutes }
 
-// With the power on, the firing ends and the lid unlatches just as this says, to the minute.
+// With the power on, the firing is held and ends, and the lid unlatches, just as this says, to the
+// minute.
 pub spec fn Forecast.comes_true_of(self, start: Model) -> Bool {
   is_firing_until(start, @ends_in)
     and start.after(@ends_in, true).ending() == @ending
+    and start.after(@ends_in, true).final_hold() == @final_hold
     and is_latched_until(start, @opens_in)
     and not start.after(@opens_in, true).is_latched()
 }

@@ -3,6 +3,7 @@
 // decision by a plain kiln, which has the same night.
 import ./plain_kiln { PlainKiln }
 import ./samples { program_of }
+import ./status
 
 type Span = Int where 1 <= it <= 400
 type Thickness = Int where 1 <= it <= 30
@@ -128,6 +129,40 @@ test "no night harms the load or makes the controller lie" (
   }
 
   watcher.finish()
+}
+
+// Whether the thermometers show the segment's temperature, or none unless the firing has power.
+fn Watcher.is_at_temperature(self) -> Bool? {
+  if not (@kiln.is_firing() and @kiln.has_power()) { return none }
+  celsius = @plain.segments[@plain.index].1
+  zones = @kiln.chamber.temperatures
+  zones.any(it => it >= celsius * 60) and zones.all(it => it >= (celsius - 15) * 60)
+}
+
+test "whatever disturbs a hold, it's shown and counted only with power and at temperature" (
+  load: Load,
+  events: [(Event, Span); 4],
+) {
+  set_time_limit(120s)
+  var watcher = Watcher(Load { ..load, drying_hold: 30, final_hold: 30 })
+  disturbed = each(0, 1, 2)
+  while (watcher.plain.index, watcher.plain.held) < (disturbed, 1) { watcher.pass_minute() }
+
+  for (event, span) in events {
+    watcher.apply(event)
+    for _ in 0..span {
+      earlier = watcher.firing()
+      counts = watcher.is_at_temperature() == true
+      watcher.pass_minute()
+      if watcher.firing().index == earlier.index {
+        expect watcher.firing().held == earlier.held + if counts { 1 } else { 0 }
+      }
+    }
+
+    shown = status.describe(watcher.kiln)
+    expect shown.contains("state=holding") == (watcher.is_at_temperature() == true)
+    expect shown.contains("state=ramping") == (watcher.is_at_temperature() == false)
+  }
 }
 
 // Downtime has no limit, so a wait can't cost more than the minutes in which something happens.

@@ -58,6 +58,12 @@ pub spec fn Model.after(self, minutes: Int, has_power: Bool) -> Model {
 
 pub spec fn Model.ending(self) -> Ending? { @progress?.ending }
 
+// The minutes that the last segment has been held for, which is 0 until it's reached.
+pub spec fn Model.final_hold(self) -> Int {
+  progress = @progress else return 0
+  if progress.index == progress.program.segments.size - 1 { progress.held } else { 0 }
+}
+
 pub spec fn Model.ended_as(self, ending: Ending) -> Model {
   progress = @progress else return self
   Model { ..self, progress: Progress { ..progress, ending } }
@@ -82,7 +88,7 @@ spec fn Progress.heated(self, before: Chamber) -> Model {
   fell_short = any zone in 0..3 { after.temperatures[zone] < setpoints[zone] }
   is_stuck = fell_short and lowest(after) <= lowest(before)
   is_final = @index == @program.segments.size - 1
-  held = @held + if @is_reached_in(before) or (is_final and @held > 0) { 1 } else { 0 }
+  held = @held + if @is_reached_in(before) { 1 } else { 0 }
   moves_on = not is_final and held >= @program.segments[@index].hold and @is_reached_in(after)
 
   Progress {

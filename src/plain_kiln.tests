@@ -65,7 +65,7 @@ fn PlainKiln.is_at(self, celsius: Int) -> Bool {
 fn PlainKiln.follow_program(edit self) {
   (_, celsius, hold) = @segments[@index]
   is_final = @index == @segments.size - 1
-  if @is_at(celsius) or (is_final and @held > 0) { @held += 1 }
+  if @is_at(celsius) { @held += 1 }
 
   coldest = @coldest()
   var fell_short = false

@@ -1,5 +1,5 @@
 // Describes the kiln in one line, so that all of a poll's figures are from the same minute.
-import ./firing { Firing }
+import ./firing { Firing, is_at }
 import ./forecast { Forecast }
 import ./kiln { Kiln }
 import ./units { Temperature, degree }
@@ -28,6 +28,13 @@ pub fn describe(kiln: Kiln) -> Text {
 }
 
 fn state_name(kiln: Kiln) -> Str {
+  // A running firing with power is holding exactly when it's at its segment's temperature.
+  spec is_heating = kiln.is_firing() and kiln.has_power()
+  spec is_at_temperature =
+    kiln.firing is some(fired) and is_at(fired.program.segments[fired.index], kiln.chamber)
+  claim (result == "holding") == (is_heating and is_at_temperature)
+  claim (result == "ramping") == (is_heating and not is_at_temperature)
+
   firing = kiln.firing else return "loading"
   if not firing.is_running() {
     return if kiln.chamber.is_cool() { "cooled" } else { "cooling" }
