@@ -1,7 +1,7 @@
 # Notes
 
 ## Open questions
-- **Is reheating part of the final hold?** Here it is, so after a long cut a status can say `state=holding` at 22 °C, and `final_hold=495/60`. It could say `ramping`, and count only the minutes at temperature.
+- **Is a kiln that's hotter than a hold at that hold's temperature?** Here it is, for every hold. That only arises when a segment is below 50 °C and the kiln is still warm from the last load: `FIRE 60:25:30 …` in a kiln at 45 °C is `holding` at once. It could wait for the kiln to cool, but that would change the times of such firings.
 
 ## Rules that must always hold
 1. A program that would heat any piece faster than its limit is refused.
@@ -12,7 +12,8 @@
 6. After a power cut, the firing goes on only if the load can still be finished.
 7. What the server has confirmed or shown is still true after a crash.
 8. Only time changes a temperature, and a piece stays in the kiln until the whole load is taken out.
-9. A status that's out of date because saving failed says so, and by how much.
+9. No minute counts toward any hold, and no status says `holding`, unless the kiln has power and is at that hold's temperature.
+10. A status that's out of date because saving failed says so, and by how much.
 
 ## Other rules
 - There's one kiln, which all callers share, in a room at 20 °C. It has no controlled cooling.
@@ -27,7 +28,8 @@
 - A firing that has ended can't be resumed. Once the load is taken out, firing it again starts from no heat work, since that's a new firing.
 - A ramp that starts below 120 °C has the drying limit for its whole length, so a damp load needs a segment that ends at 120 °C or above before it can speed up.
 - No zone is heated to more than 15 °C above the coldest, so a weak element slows the whole kiln.
-- A hold begins when one zone is at its temperature and the others are within 15 °C. Earlier holds count only the minutes that begin that way. The final hold, once begun, counts every minute with power, including reheating.
+- The kiln is at a hold's temperature when one zone has reached it and the others are no more than 15 °C short. Every hold counts just the minutes with power that begin that way. Heat work alone ends a firing, so the final hold can end short, even while the kiln is reheating.
+- `held` keeps the minutes that were already counted, even if an older version saved them and counted reheating.
 - After a cut, each zone climbs back at the rate that the program gave for its temperature, without stopping for finished holds.
 - A forecast supposes that the elements stay as they are, and that the power is on from now. The controller always knows each element's strength.
 - A command takes effect after every minute that had passed when it arrived. `STATUS` and `CHECK` go by the last minute that was saved, which is up to a real second behind, or more while the disk is full.

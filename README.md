@@ -30,7 +30,7 @@ Connect with `nc 127.0.0.1 7391`, and type the lines marked `>`.
     > RESTORE
     OK decision=resumed
     > STATUS
-    OK minute=720 state=holding power=on lid=latched pieces=1 zones=1137.0,1147.1,1142.4 elements=100,100,75 weak=bottom segment=3/3 held=30 work=94,95,81 outcome=matured final_hold=88/40 ends_at=778 opens_at=1927 last_cut=20 decision=resumed
+    OK minute=720 state=ramping power=on lid=latched pieces=1 zones=1137.0,1147.1,1142.4 elements=100,100,75 weak=bottom segment=3/3 held=30 work=94,95,81 outcome=matured final_hold=30/40 ends_at=778 opens_at=1927 last_cut=20 decision=resumed
     > OPEN
     ERR latched
     > ADVANCE 1207
@@ -57,11 +57,11 @@ In a status, lists go top, middle, bottom, and the fields from `segment` on are 
 
 | Field | Meaning |
 |-|-|
-| `state` | `loading`, `ramping`, `holding`, `paused` (by a power cut), `cooling` or `cooled` |
-| `segment`, `held` | The current segment, and the minutes of its hold so far |
+| `state` | `loading`, `ramping`, `holding`, `paused` (by a power cut), `cooling` or `cooled`. A running firing with power is `holding` when one zone is at the segment's temperature and the others are within 15 °C, and otherwise `ramping`, as it is while it reheats |
+| `segment`, `held` | The current segment, and the minutes of its hold so far. Only a minute that has power and begins at temperature counts |
 | `work` | Each zone's heat work, as a percentage of what the program gives in a perfect kiln |
 | `outcome` | How the firing ended or is expected to: `matured`, `overfired`, `stalled`, `chilled`, `abandoned` or `stopped` (see NOTES.md) |
-| `final_hold` | The minutes that it's expected to last, and the minutes that were programmed |
+| `final_hold` | What `held` is expected to be when the heating ends, or 0 if that's before the last segment, and the minutes that were programmed |
 | `ends_at`, `opens_at` | When the heating is expected to end, if it hasn't, and when the lid should unlatch |
 | `last_cut`, `decision` | The length of the last cut that interrupted this firing, if any, and what was decided |
 
@@ -71,16 +71,16 @@ A refusal changes nothing, and is `ERR` with one of `bad_arguments`, `full`, `em
 These hold for the simulated kiln, for every load, program and order of events.
 - **Programs.** A load is never fired by a program that's too fast for one of its pieces, and no other program is called too fast. With power, a waiting load is fired by every program that suits it and will mature it, and by no other.
 - **Heating.** In no minute does a zone rise by more than any piece's limit, even while it recovers from a cut. Advancing the clock plays each of its minutes exactly once, and nothing else changes a temperature.
-- **Holds.** A minute counts toward a hold once at most, and toward an earlier hold only if it began at temperature. The program moves to the next segment only when all of the hold has been served.
+- **Holds.** A minute counts once toward the current hold if it has power and begins at that hold's temperature, and otherwise not at all. The program moves to the next segment only when all of the hold has been served. A running firing with power is called `holding` when it's at that temperature, and otherwise `ramping`, and no other kiln is called either.
 - **Power cuts.** Until the load is taken out, its heat work never falls, its program never goes back a segment or a minute of a hold, and a firing that has ended never restarts. A minute without power uses up none of the program.
 - **The decision.** When the power returns, a firing is resumed exactly when going on would mature it, if the power stays on and the elements stay as they are. The same goes for a restart. A running firing has never been chilled: once a zone has been to 800 °C, it ends in the minute that any zone falls below 573 °C.
 - **The end.** Every firing that has power comes to an end. A load is called matured only if every zone's heat work has reached the target and none has reached twice that. Once a firing has ended, nothing gets hotter.
 - **The lid.** It opens exactly when no firing is running and every zone is at 50 °C or below.
-- **Forecasts.** If the power stays on and the elements stay as they are, the outcome, the end of the heating and the opening time come true to the minute.
+- **Forecasts.** If the power stays on and the elements stay as they are, the outcome, the final hold, the end of the heating and the opening time come true to the minute.
 - **Saves.** No command, tick of the clock or restart can save a firing that's been set back, drop or swap a piece without unloading the kiln, unload a latched kiln or set the clock back. The temperatures and the progress that it saves are just what the minutes on the clock have made of them. All but that last rule are also checked on every save.
 
 Each minute of a firing is proved to follow the rules in src/model.stet, which are written separately from the controller, and "would mature" means by those rules. So the proofs can't tell whether the rules suit real clay (see NOTES.md). They also take three things as given, which are only tested: the kiln's physics, the heat work of a minute at each temperature, and a program's target. Generated nights compare those with a plain kiln that shares no code with the real one.
 
-The rest is only tested too: the expected length of the final hold, the reported length of a cut, setting elements and reporting weak ones, reading each request and doing what it names, writing replies, and that whatever was confirmed or shown survives crashes and a failing disk.
+The rest is only tested too: the reported length of a cut, setting elements and reporting weak ones, reading each request and doing what it names, writing replies, and that whatever was confirmed or shown survives crashes and a failing disk.
 
 Counting the minutes that are due by the real clock is proved. It's only tested that the server then plays them, that it does so before each command, and that the ones it plays as a power cut are just its downtime.

@@ -164,10 +164,13 @@ test "after a short cut in the final hold, the load is reheated and finished" {
   expect kiln.show(["state", "power", "lid", "segment", "held"])
     == "state=paused power=off lid=latched segment=3/3 held=20"
   expect kiln.send("RESTORE") == "OK decision=resumed"
+
+  // It ends 25 minutes late, and has its heat work before it's back at the peak.
+  expect kiln.show(["ends_at"]) == "ends_at=695"
   kiln.send_all(["ADVANCE 500"])
   expect kiln.show(["state", "outcome", "last_cut", "decision"])
     == "state=cooling outcome=matured last_cut=10 decision=resumed"
-  expect kiln.firing is some(firing) and firing.held > 40
+  expect kiln.firing is some(firing) and firing.held == 20
 }
 
 test "a cut just before the peak adds heat work, so the final hold is shorter" {

@@ -93,14 +93,9 @@ fn Firing.segment(self) -> Segment { @program.segments[@index] }
 
 pub fn Firing.is_on_final_segment(self) -> Bool { @index == @program.segments.size - 1 }
 
-fn Firing.is_at_temperature(self, chamber: Chamber) -> Bool {
+pub fn Firing.is_at_temperature(self, chamber: Chamber) -> Bool {
   target = @segment().target()
   chamber.hottest() >= target and chamber.coldest() >= target - max_lead
-}
-
-// Other holds count only their minutes at temperature. The final one lasts until the firing ends.
-pub fn Firing.is_holding(self, chamber: Chamber) -> Bool {
-  @is_at_temperature(chamber) or (@is_on_final_segment() and @held > 0)
 }
 
 // Where a zone should be in a minute. The rate goes by the zone's own temperature, and not by the
@@ -149,7 +144,7 @@ pub fn Firing.heat(edit self, edit chamber: Chamber) {
     or @work[0] > old @work[0]
     or chamber.coldest() > (old chamber).coldest()
 
-  if @is_holding(chamber) { @held += 1 }
+  if @is_at_temperature(chamber) { @held += 1 }
   [top, middle, bottom] = chamber.temperatures
   coldest = chamber.coldest()
   setpoints: Temperatures = [

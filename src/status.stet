@@ -41,7 +41,7 @@ fn state_name(kiln: Kiln) -> Str {
   }
 
   if not kiln.has_power() { return "paused" }
-  if firing.is_holding(kiln.chamber) { "holding" } else { "ramping" }
+  if firing.is_at_temperature(kiln.chamber) { "holding" } else { "ramping" }
 }
 
 // This rounds up, so a zone that reads 50.0 is cool.
