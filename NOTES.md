@@ -2,6 +2,7 @@
 
 ## Open questions
 - **Is a kiln that's hotter than a hold at that hold's temperature?** Here it is, for every hold. That only arises when a segment is below 50 °C and the kiln is still warm from the last load: `FIRE 60:25:30 …` in a kiln at 45 °C is `holding` at once. It could wait for the kiln to cool, but that would change the times of such firings.
+- **Should a save that hangs give `behind` too?** The warning begins when a save fails. A disk that's only very slow leaves the status standing still with no warning, for as long as the save takes. It could warn after a set wait, such as five seconds.
 
 ## Rules that must always hold
 1. A program that would heat any piece faster than its limit is refused.
@@ -32,8 +33,8 @@
 - `held` keeps the minutes that were already counted, even if an older version saved them and counted reheating.
 - After a cut, each zone climbs back at the rate that the program gave for its temperature, without stopping for finished holds.
 - A forecast supposes that the elements stay as they are, and that the power is on from now. The controller always knows each element's strength.
-- A command takes effect after every minute that had passed when it arrived. `STATUS` and `CHECK` go by the last minute that was saved, which is up to a real second behind, or more while the disk is full.
-- From a failed save of the minutes that are due until they're saved, `STATUS` ends with `behind=N`, with or without a firing. N is the whole kiln minutes that are due by the real clock when the status is asked for, and that it doesn't include. The field is left out when N is 0, so it never appears at `--speed 0`. The ordinary wait for the next save doesn't give it, and no other reply has it.
+- A command takes effect after every minute that had passed when it arrived. `STATUS` and `CHECK` go by the last minute that was saved, which is up to a real second behind, or more while saves fail.
+- `behind` begins when the minutes that are due fail to save, whether for a tick of the clock or before a command. The ordinary wait for the next save doesn't give it, and nor does a command that fails to save when no minute is due. It never appears at `--speed 0`, or in any reply but a status.
 - Downtime runs from the last minute that was saved, and the server trusts the real clock for its length. A clean shutdown saves every minute first, if it can.
 - Every restart is a power cut, however short, and is played at the speed that the server had before. It's decided like any other cut, even when an element is weak just then. It doesn't end a cut that a caller began. Part of a minute is carried over it, unless the speed changes.
 - A start that can't listen, or can't save, exits with 1. It isn't a restart, so the downtime goes on at the old speed.

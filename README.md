@@ -53,7 +53,7 @@ Each request and each reply is one line. Temperatures are in °C, rates in °C a
 | `ELEMENT top\|middle\|bottom percent` | Sets an element's strength. Below 80 it's reported as weak |
 | `ADVANCE minutes` | Moves the clock on, by up to 1,000,000 |
 
-In a status, lists go top, middle, bottom, and the fields from `segment` on are there from `FIRE` until `OPEN`.
+In a status, lists go top, middle, bottom, and the fields from `segment` to `decision` are there from `FIRE` until `OPEN`.
 
 | Field | Meaning |
 |-|-|
@@ -64,6 +64,7 @@ In a status, lists go top, middle, bottom, and the fields from `segment` on are 
 | `final_hold` | What `held` is expected to be when the heating ends, or 0 if that's before the last segment, and the minutes that were programmed |
 | `ends_at`, `opens_at` | When the heating is expected to end, if it hasn't, and when the lid should unlatch |
 | `last_cut`, `decision` | The length of the last cut that interrupted this firing, if any, and what was decided |
+| `behind` | A warning that the status is out of date, with or without a firing. It comes last, from a failed save of the minutes that are due until they're saved. It's the whole kiln minutes that are due by the real clock and that the status doesn't include, and is left out if that's 0. Every other field describes the last saved minute |
 
 A refusal changes nothing, and is `ERR` with one of `bad_arguments`, `full`, `empty`, `in_use`, `too_fast`, `cannot_finish`, `no_power`, `not_firing`, `latched` or `not_saved`. After `ERR maybe_saved` or no reply, look at the status before you try again. The connection is closed after `unknown_command`, `line_too_long` (over 1,024 bytes), `too_many_connections`, or 15 silent minutes.
 
@@ -83,4 +84,4 @@ Each minute of a firing is proved to follow the rules in src/model.stet, which a
 
 The rest is only tested too: the reported length of a cut, setting elements and reporting weak ones, reading each request and doing what it names, writing replies, and that whatever was confirmed or shown survives crashes and a failing disk.
 
-Counting the minutes that are due by the real clock is proved. It's only tested that the server then plays them, that it does so before each command, and that the ones it plays as a power cut are just its downtime.
+Counting the minutes that are due by the real clock is proved. It's only tested that the server then plays them, that it does so before each command, that the ones it plays as a power cut are just its downtime, and that a status gives them as `behind` from a failed save until they're saved, and at no other time.

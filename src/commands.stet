@@ -3,7 +3,7 @@ import ./clay
 import ./kiln { Kiln }
 import ./protocol { Command, Query }
 import ./status
-import ./units { room }
+import ./units { Minutes, room }
 
 pub fn run(edit kiln: Kiln, command: Command) -> Text {
   match command {
@@ -44,9 +44,9 @@ pub fn run(edit kiln: Kiln, command: Command) -> Text {
   }
 }
 
-pub fn answer(kiln: Kiln, query: Query) -> Text {
+pub fn answer(kiln: Kiln, query: Query, behind: Minutes) -> Text {
   match query {
-    :status => "OK {status.describe(kiln)}"
+    :status => "OK {status.describe(kiln, behind)}"
     :check(program) => "OK {status.times(kiln, kiln.check_program(program))}"
   }
 }

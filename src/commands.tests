@@ -5,7 +5,7 @@ import ./protocol
 fn Kiln.send(edit self, line: Str) -> Text {
   var draft = copy self
   reply = match protocol.parse(line) {
-    :query(query) => answer(self, query) catch refusal { return "ERR {refusal.words()}" }
+    :query(query) => answer(self, query, behind: 0) catch refusal { return "ERR {refusal.words()}" }
     :command(command) => run(edit draft, command) catch refusal { return "ERR {refusal.words()}" }
   }
 

@@ -159,7 +159,7 @@ test "whatever disturbs a hold, it's shown and counted only with power and at te
       }
     }
 
-    shown = status.describe(watcher.kiln)
+    shown = status.describe(watcher.kiln, behind: 0)
     expect shown.contains("state=holding") == (watcher.is_at_temperature() == true)
     expect shown.contains("state=ramping") == (watcher.is_at_temperature() == false)
   }

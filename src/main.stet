@@ -10,7 +10,7 @@ import server/saved_state
 import ./pace { Speed }
 import ./state { database }
 import ./talk
-import ./timekeeper
+import ./timekeeper { FailedSaves, LastFailure }
 
 data Options is cli.Cli {
   listen: net.Address,  // where clients connect
@@ -46,5 +46,7 @@ fn main() {
   system.private_file_modes()
   options = cli.read<Options>("kiln")
   folder: Path = options.data?.path() else "data"
-  with saved_state.Store = database.open_in(folder) { database.upkeep().run(() => serve(options)) }
+  with saved_state.Store = database.open_in(folder), FailedSaves = LastFailure {} {
+    database.upkeep().run(() => serve(options))
+  }
 }

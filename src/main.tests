@@ -364,7 +364,7 @@ type Crash = survived | killed | lost_power
 // What the server should reply, from a kiln that's never saved or read back.
 fn Kiln.reply_to(edit self, line: Str) -> Text {
   match protocol.parse(line) {
-    :query(query) => commands.answer(self, query)
+    :query(query) => commands.answer(self, query, behind: 0)
     :command(command) => commands.run(edit self, command) catch refusal { "ERR {refusal.words()}" }
   }
 }
@@ -436,6 +436,126 @@ test "everything happens at its own minute, however far behind the timekeeper is
       }
 
       expect send("STATUS", "{connection}") == kiln.reply_to("STATUS")
+    }
+  })
+}
+
+// ## Warning of a status that's out of date
+
+fn wait_until(moment: Moment) { wait(moment - Clock.now()) }
+
+test "a status says how far behind it is until its minutes are saved" {
+  with_server_at(600, () => {
+    // A minute takes only 100 ms, so these are sent together.
+    started = Clock.now()
+    expect send("PIECE 6 damp\n{fire_glaze}").ends_with("OK ends_at=670 opens_at=1823")
+    wait_until(started + 2.5s)
+    last_saved = send("STATUS")
+    expect show(["minute", "zones", "behind"]) == "minute=20 zones=40.0,40.0,40.0"
+
+    set_disk_fault(each(:full, :error))
+    wait_until(started + 11s)
+    expect send("STATUS") == "{last_saved} behind=90"
+    wait_until(started + 11.5s)
+    expect send("STATUS") == "{last_saved} behind=95"
+
+    // By the time of this status, five more minutes are waiting for the next save.
+    set_disk_fault(:ok)
+    wait_until(started + 13.5s)
+    expect show(["minute", "power", "last_cut", "behind"]) == "minute=130 power=on"
+  })
+}
+
+test "an empty kiln's status gives the warning too" {
+  with_server_at(600, () => {
+    started = Clock.now()
+    wait(1.5s)
+    set_disk_fault(:full)
+    wait_until(started + 4s)
+    expect send("STATUS")
+      == "OK minute=10 state=loading power=on lid=unlatched pieces=0 zones=20.0,20.0,20.0 "
+        + "elements=100,100,100 weak=none behind=30"
+  })
+}
+
+test "the ordinary wait for the next save gives no warning, even after an earlier failure" {
+  with_server_at(3_600, () => {
+    fire_for(10)
+    if each(false, true) {
+      set_disk_fault(:full)
+      wait(3s)
+      set_disk_fault(:ok)
+      move_clock(each(0s, -1h))
+      wait(1.5s)
+    }
+
+    for _ in 0..30 { expect show(["power", "behind"]) == "power=on" }
+  })
+}
+
+test "a command that can't be saved gives no warning if no minute is due" {
+  (speed, later) = each((0, 1h), (1, 30s))
+  with_server_at(speed, () => {
+    set_disk_fault(:full)
+    expect send("ADVANCE 10") == "ERR not_saved"
+    move_clock(later)
+    wait(2s)
+    expect show(["minute", "behind"]) == "minute=0"
+  })
+}
+
+test "only a status gives the warning, and it does so as soon as a command has met the failure" {
+  with_server_at(1, () => {
+    expect send("PIECE 6 damp").starts_with("OK")
+    set_disk_fault(:full)
+    move_clock(5m)
+    expect send(fire_glaze) == "ERR not_saved"
+    expect show(["minute", "behind"]) == "minute=0 behind=5"
+    expect send("CHECK 60:120:30 150:1120:0 60:1220:40") == "OK ends_at=670 opens_at=1823"
+  })
+}
+
+test "callers who all meet a failure, or the recovery, each see the right warning" {
+  with_server_at(1, () => {
+    set_disk_fault(:full)
+    move_clock(10m)
+    expect restore_and_poll_at_once() == List.filled(3, "ERR not_saved, minute=0 behind=10")
+    set_disk_fault(:ok)
+    expect restore_and_poll_at_once() == List.filled(3, "OK, minute=10")
+  })
+}
+
+fn restore_and_poll_at_once() -> List<Text> {
+  simulate(only: [], () => tasks.map(["a", "b", "c"], caller => {
+    "{send("RESTORE", caller)}, {show(["minute", "behind"], caller)}"
+  }))
+}
+
+// Each span ends with a try at saving it, by a tick of the clock or by a command.
+test "a status lacks just the minutes that it says, however the disk comes and goes" (
+  events: [(Span, Bool, Step?); 8],
+) {
+  set_time_limit(120s)
+  with_server_at(1, () => {
+    var saved = Kiln(), unsaved = 0
+    for line in ["PIECE 6 damp", fire_glaze, "ADVANCE 320"] {
+      expect send(line) == saved.reply_to(line)
+    }
+
+    for (minutes, has_room, command) in events {
+      set_disk_fault(if has_room { :ok } else { :full })
+      move_clock(1m * minutes)
+      unsaved += minutes
+      if has_room { saved.advance(replace(edit unsaved, 0)) }
+
+      if command is some(step) and (has_room or unsaved > 0) {
+        expect send(step.line) == if has_room { saved.reply_to(step.line) } else { "ERR not_saved" }
+      } else {
+        wait(2s)
+      }
+
+      warning = if unsaved > 0 { " behind={unsaved}" } else { "" }
+      expect send("STATUS") == "{saved.reply_to("STATUS")}{warning}"
     }
   })
 }

@@ -28,6 +28,15 @@ pub fn Pace.take_due(edit self, now: Moment) -> Minutes {
   due
 }
 
+// Returns what take_due would, and leaves the minutes unplayed.
+pub fn Pace.due(self, now: Moment) -> Minutes {
+  spec elapsed = max(now.micros() - @played_until.micros(), 0)
+  claim result == if @speed == 0 { 0 } else { elapsed / (60_000_000 / @speed) }
+
+  var updated = self
+  updated.take_due(now)
+}
+
 pub fn Pace.needs_update(self, now: Moment) -> Bool {
   var updated = self
   _ = updated.take_due(now)

@@ -2,9 +2,10 @@
 import ./firing { Firing, is_at }
 import ./forecast { Forecast }
 import ./kiln { Kiln }
-import ./units { Temperature, degree }
+import ./units { Minutes, Temperature, degree }
 
-pub fn describe(kiln: Kiln) -> Text {
+// `behind` is the minutes that the kiln lacks because saving failed.
+pub fn describe(kiln: Kiln, behind: Minutes) -> Text {
   var fields: List<Text> = [
     "minute={kiln.minute}",
     "state={state_name(kiln)}",
@@ -24,6 +25,7 @@ pub fn describe(kiln: Kiln) -> Text {
     fields.push("last_cut={recovery.minutes} decision={recovery.decision.name}")
   }
 
+  if behind > 0 { fields.push("behind={behind}") }
   fields.join(" ")
 }
 

@@ -8,7 +8,7 @@ import ./commands
 import ./protocol
 import ./refusal { Refusal }
 import ./state { database }
-import ./timekeeper
+import ./timekeeper { FailedSaves }
 
 const max_line_size = 1_024
 
@@ -41,7 +41,10 @@ pub fn handle_connection(edit connection: listener.Connection) {
 
 fn respond(line: [u8]) -> Text {
   match protocol.parse(line) {
-    :query(query) => commands.answer(database.state().kiln, query)
+    :query(query) => {
+      saved = database.state()
+      commands.answer(saved.kiln, query, FailedSaves.minutes_behind(saved.pace, Clock.now()))
+    }
     :command(command) => {
       // The minutes that have already passed belong to the kiln as it was before the command.
       timekeeper.catch_up()

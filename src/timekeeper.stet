@@ -6,6 +6,20 @@ import ./pace { Pace, Speed }
 import ./state { database }
 import ./units { Minutes }
 
+// This is kept in memory, since it's needed just when nothing can be saved.
+pub shared port FailedSaves = LastFailure { note, minutes_behind }
+
+// The pace that was on disk when the minutes that were due last failed to save. Saving them moves
+// the pace on, so nothing has to clear this.
+pub data LastFailure { stuck_at: Pace? = none }
+
+pub fn LastFailure.note(edit self, saved: Pace) { @stuck_at = saved }
+
+// How far the saved kiln is behind the real clock, or 0 if it's only waiting for the next save.
+pub fn LastFailure.minutes_behind(self, saved: Pace, now: Moment) -> Minutes {
+  if @stuck_at == saved { saved.due(now) } else { 0 }
+}
+
 // The time for which the server was down is played as a power cut, at the speed that it had then.
 pub fn resume(speed: Speed) {
   database.change(rules.no_caller(), (state, tx) => {
@@ -38,10 +52,16 @@ fn play_downtime(edit kiln: Kiln, minutes: Minutes) {
 // Plays the minutes that are due. The pace is saved with the kiln, so after a failed save no minute
 // is lost or played twice.
 pub fn catch_up() {
+  // Whoever asked for the save, its failure is noted.
+  claim fails == (FailedSaves.note called)
+
   if not database.state().pace.needs_update(Clock.now()) { return }
   database.change(rules.no_caller(), (state, tx) => {
     state.kiln.advance(state.pace.take_due(tx.now))
-  })
+  }) catch e {
+    FailedSaves.note(database.state().pace)
+    fail e
+  }
 }
 
 pub fn keep_time() {
