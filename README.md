@@ -72,7 +72,7 @@ A refusal changes nothing, and is `ERR` with one of `bad_arguments`, `full`, `em
 These hold for the simulated kiln, for every load, program and order of events.
 - **Programs.** A load is never fired by a program that's too fast for one of its pieces, and no other program is called too fast. With power, a waiting load is fired by every program that suits it and will mature it, and by no other.
 - **Heating.** In no minute does a zone rise by more than any piece's limit, even while it recovers from a cut. Advancing the clock plays each of its minutes exactly once, and nothing else changes a temperature.
-- **Holds.** A minute counts once toward the current hold if it has power and begins at that hold's temperature, and otherwise not at all. The program moves to the next segment only when all of the hold has been served. A running firing with power is called `holding` when it's at that temperature, and otherwise `ramping`, and no other kiln is called either.
+- **Holds.** A minute of a firing counts once toward the current hold if it has power and begins at that hold's temperature, and otherwise not at all. The program moves to the next segment only when all of the hold has been served. A running firing with power is called `holding` when it's at that temperature, and otherwise `ramping`, and no other kiln is called either.
 - **Power cuts.** Until the load is taken out, its heat work never falls, its program never goes back a segment or a minute of a hold, and a firing that has ended never restarts. A minute without power uses up none of the program.
 - **The decision.** When the power returns, a firing is resumed exactly when going on would mature it, if the power stays on and the elements stay as they are. The same goes for a restart. A running firing has never been chilled: once a zone has been to 800 °C, it ends in the minute that any zone falls below 573 °C.
 - **The end.** Every firing that has power comes to an end. A load is called matured only if every zone's heat work has reached the target and none has reached twice that. Once a firing has ended, nothing gets hotter.

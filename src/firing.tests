@@ -60,6 +60,15 @@ test "a drying hold stops counting once a zone is more than 15 degrees short" {
   expect firing.index == 0 and 45 <= firing.held <= 50
 }
 
+test "a final hold that an older version saved with its reheating keeps those minutes" {
+  var firing = Firing { ..Firing(glaze()), index: 2, held: 110, peak: 1220 * degree }
+  var chamber = Chamber { temperatures: [900 * degree; 3] }
+  while not firing.is_at_temperature(chamber) { firing.heat(edit chamber) }
+  expect firing.held == 110
+  firing.heat(edit chamber)
+  expect firing.held == 111
+}
+
 test "clay is chilled only if it has been to 800 degrees and is now below 573" {
   // In one minute, 803 degrees falls to 800.2, and 575 to 573.1.
   for (hottest, coldest, expected) in [(803, 574, true), (803, 575, false), (802, 574, false)] {
