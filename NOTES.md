@@ -1,40 +1,49 @@
 # Notes
 
 ## Open questions
-- **Is a kiln that's hotter than a hold at that hold's temperature?** Here it is, for every hold. That only arises when a segment is below 50 °C and the kiln is still warm from the last load: `FIRE 60:25:30 …` in a kiln at 45 °C is `holding` at once. It could wait for the kiln to cool, but that would change the times of such firings.
-- **Should a save that hangs give `behind` too?** The warning begins when a save fails. A disk that's only very slow leaves the status standing still with no warning, for as long as the save takes. It could warn after a set wait, such as five seconds.
+- **What should `RESTORE` say if the cooling was stopped during the cut?** Here it's `decision=cooling`, as for any cut that begins during the cooling segments, though they don't go on. It could be `finished` or `abandoned`, by the outcome.
+- **Should a load that an older version fired be warned of falls that nobody recorded?** Here it's watched from the last minute that the older version saved, so one that had already cooled has no `crack_risk`. The saved kiln doesn't say how fast each zone fell, so an earlier warning would be a guess.
 
 ## Rules that must always hold
-1. A program that would heat any piece faster than its limit is refused.
-2. No piece is ever heated faster than its limit, even while the kiln recovers from a power cut, and no hold is cut short to start the next segment.
+1. A program that would heat any piece faster than its limit is refused, and so is one with a cooling segment that's faster than the load's `limit` and ends below 650 °C.
+2. No piece is ever heated faster than its limit, even while the kiln recovers from a power cut, and no hold is cut short to start the next heating segment. A cooling hold is given up only when a zone is more than 15 °C below it.
 3. A power cut never erases heat work, and never repeats a completed segment or a minute of a hold.
 4. The lid stays latched during a firing, and afterward until every zone is cool.
 5. A load is called matured only when every zone has had the program's heat work, and then the heating stops.
-6. After a power cut, the firing goes on only if the load can still be finished.
+6. After a power cut, the heating goes on only if the load can still be finished.
 7. What the server has confirmed or shown is still true after a crash.
 8. Only time changes a temperature, and a piece stays in the kiln until the whole load is taken out.
 9. No minute counts toward any hold, and no status says `holding`, unless the kiln has power and is at that hold's temperature.
 10. A status that's out of date because saving failed says so, and by how much.
+11. A zone that has been at risk of cracking is named in every status until the load is taken out.
+12. In a cooling segment with power, no zone falls faster than its rate, unless its element is too weak or is off to prevent overfiring.
+13. Cooling never makes a zone hotter, brings it to twice its heat work, or changes an outcome.
 
 ## Other rules
-- There's one kiln, which all callers share, in a room at 20 °C. It has no controlled cooling.
+- There's one kiln, which all callers share, in a room at 20 °C.
 - There's no sign-in. Anyone who can connect may send any command, even a `STOP` that can't be undone.
 - A piece's limit is worked out from its thickness and dampness, and a caller may state one too. The lower applies.
 - The limits, the heat work curve and the kiln's power and losses stand as they are, though they weren't measured.
-- Heat work comes twice as fast for every 20 °C. It's counted from `FIRE` until the firing ends, through any power cut, but not in the cooling afterward.
-- The firing ends as `matured` once every zone has the program's heat work, even if that's before the final hold. An uneven load is `matured` until a zone has twice that, and `work` shows the spread.
+- Heat work comes twice as fast for every 20 °C. It's counted from `FIRE` until the heating ends, through any power cut. After that, a zone gains it only for a minute in which its element slows its fall and leaves it above 650 °C.
+- The heating goes just as if the program stopped at its hottest segment. It ends as `matured` once every zone has the program's heat work, even if that's before the final hold. An uneven load is `matured` until a zone has twice that, and `work` shows the spread.
 - It ends as `overfired` if a zone gets twice its heat work, and as `chilled` if one zone has been to 800 °C and any is now below 573 °C, whatever the cause, since reheating may crack the clay.
 - It ends as `stalled` after twelve hours in all in which an element fell short and the coldest zone didn't rise.
 - It ends as `abandoned` if, when the power returns, the forecast is anything but `matured`. `FIRE` is refused on the same forecast.
+- When the heating ends as anything but `stopped`, the first cooling segment begins at once, even during a cut. The firing runs until the last one ends.
+- In a cooling segment, each element keeps its zone from falling faster than the rate or below the segment's temperature, as far as it can. A zone that's already below is kept where it is, and the zones don't wait for each other.
+- A minute counts toward a cooling hold if it has power and begins with every zone at that temperature or up to 15 °C below. After a minute with power, the segment ends if no zone is above its temperature, and either the hold is served or a zone is more than 15 °C below. At most one segment ends in a minute.
+- An element stays off for any minute of cooling whose heat work would leave its zone with twice the target or more. So an overfired zone falls freely to 650 °C. `FIRE` is refused as `overfired` if it's forecast to need that, but it's no reason to abandon a load after a cut.
+- A cut that begins during the cooling segments is decided as `cooling`, and they go on. One that begins during the heating is decided by the heating alone. `STOP` during them keeps the outcome.
+- A zone is at risk of cracking if, between `FIRE` and `OPEN`, it falls faster than the load's `limit` in a minute that it begins above 200 °C and at or below 650 °C, whatever the cause. That refuses nothing. Cooling goes by `limit` at every temperature, and never by `drying_limit`.
 - A firing that has ended can't be resumed. Once the load is taken out, firing it again starts from no heat work, since that's a new firing.
 - A ramp that starts below 120 °C has the drying limit for its whole length, so a damp load needs a segment that ends at 120 °C or above before it can speed up.
 - No zone is heated to more than 15 °C above the coldest, so a weak element slows the whole kiln.
-- The kiln is at a hold's temperature when one zone has reached it and the others are no more than 15 °C short. Every hold counts just the minutes with power that begin that way. Heat work alone ends a firing, so the final hold can end short, even while the kiln is reheating.
+- The kiln is at a heating hold's temperature when one zone has reached it and the others are no more than 15 °C short, even if it's hotter. Such a hold counts just the minutes with power that begin that way. Heat work alone ends the heating, so the final hold can end short, even while the kiln is reheating.
 - `held` keeps the minutes that were already counted, even if an older version saved them and counted reheating.
-- After a cut, each zone climbs back at the rate that the program gave for its temperature, without stopping for finished holds.
+- After a cut in the heating, each zone climbs back at the rate that the program gave for its temperature, without stopping for finished holds.
 - A forecast supposes that the elements stay as they are, and that the power is on from now. The controller always knows each element's strength.
 - A command takes effect after every minute that had passed when it arrived. `STATUS` and `CHECK` go by the last minute that was saved, which is up to a real second behind, or more while saves fail.
-- `behind` begins when the minutes that are due fail to save, whether for a tick of the clock or before a command. The ordinary wait for the next save doesn't give it, and nor does a command that fails to save when no minute is due. It never appears at `--speed 0`, or in any reply but a status.
+- `behind` begins when the minutes that are due fail to save, whether for a tick of the clock or before a command. The ordinary wait for the next save doesn't give it, nor does a slow save until it fails, and nor does a command that fails to save when no minute is due. It never appears at `--speed 0`, or in any reply but a status.
 - Downtime runs from the last minute that was saved, and the server trusts the real clock for its length. A clean shutdown saves every minute first, if it can.
 - Every restart is a power cut, however short, and is played at the speed that the server had before. It's decided like any other cut, even when an element is weak just then. It doesn't end a cut that a caller began. Part of a minute is carried over it, unless the speed changes.
 - A start that can't listen, or can't save, exits with 1. It isn't a restart, so the downtime goes on at the old speed.

@@ -6,9 +6,10 @@ A TCP server that plays a three-zone pottery kiln and its controller, so that a 
 
 `--speed` is the number of kiln minutes in a real one, up to 3600. It's 1 by default, and at 0 only `ADVANCE` moves the clock. The kiln is saved in `--data` (./data by default), and any time for which the server is down counts as a power cut. There's no sign-in, so listen only where every caller is trusted.
 
-It has two limits:
+It has three limits:
 - The numbers weren't measured on a real kiln. A potter should check the heating limits, the heat work curve and the kiln's power and losses before anyone copies them to one.
 - Setting the real clock back while the server is down hides that much of the cut, so a load that would have chilled may be resumed.
+- A slow save gives no `behind` until it fails. While a save hangs, the status stands still with no warning.
 
 ## A night's firing
 Connect with `nc 127.0.0.1 7391`, and type the lines marked `>`.
