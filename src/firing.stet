@@ -35,7 +35,7 @@ pub type Firing {
   pub readonly ending: Ending? = none,
   pub readonly minutes_stuck: Minutes = 0,
   pub readonly peak: Temperature = room,  // the hottest that any zone has been
-} where index < program.segments.size
+} where index < program.heating.size
   // A matured load has had its heat work in every zone, and not twice that in any.
   claim if @ending is some(:matured) {
     every work in @work { @ideal.work <= work and work / 2 < @ideal.work }
@@ -89,9 +89,9 @@ pub spec fn Firing.is_unchilled_in(self, chamber: Chamber) -> Bool {
   }
 }
 
-fn Firing.segment(self) -> Segment { @program.segments[@index] }
+fn Firing.segment(self) -> Segment { @program.heating[@index] }
 
-pub fn Firing.is_on_final_segment(self) -> Bool { @index == @program.segments.size - 1 }
+pub fn Firing.is_on_final_segment(self) -> Bool { @index == @program.heating.size - 1 }
 
 pub fn Firing.is_at_temperature(self, chamber: Chamber) -> Bool {
   target = @segment().target()
@@ -128,7 +128,7 @@ pub fn Firing.heat(edit self, edit chamber: Chamber) {
 
   // No hold is cut short. A minute counts once at most, and only if it began at temperature.
   // A segment is left only for the next, with all of its hold served.
-  spec segment = old @program.segments[@index]
+  spec segment = old @program.heating[@index]
   spec served = old @held + if is_at(segment, old chamber) { 1 } else { 0 }
   claim if @index == old @index {
     @held == served

@@ -48,7 +48,7 @@ test "the heating stops if one zone gets twice its heat work before another has 
 
 test "a sound kiln matures any load, even if it can't keep up" (first: Segment, second: Segment) {
   segments: List<Segment> = if first.celsius < second.celsius { [first, second] } else { [first] }
-  expect fire(Program { segments }).firing.ending == :matured
+  expect fire(Program { heating: segments }).firing.ending == :matured
 }
 
 test "a drying hold stops counting once a zone is more than 15 degrees short" {

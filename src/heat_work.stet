@@ -31,7 +31,7 @@ pub fn ideal_for(program: Program) -> Ideal {
   claim terminates
 
   var temperature: Temperature = room, work: Work = 0, minutes = 0
-  for index, segment in program.segments {
+  for index, segment in program.heating {
     invariant 0 <= minutes <= temperature + index * 1_440 and work <= minutes * (1 << 76)
     invariant work > 0 or (index == 0 and temperature == room)
 

@@ -17,7 +17,7 @@ pub spec data Progress {
   minutes_stuck: Int,
   peak: Int,
   ending: Ending?,
-} where 0 <= index < program.segments.size
+} where 0 <= index < program.heating.size
 
 pub spec data Model { progress: Progress?, chamber: Chamber }
 
@@ -61,7 +61,7 @@ pub spec fn Model.ending(self) -> Ending? { @progress?.ending }
 // The minutes that the last segment has been held for, which is 0 until it's reached.
 pub spec fn Model.final_hold(self) -> Int {
   progress = @progress else return 0
-  if progress.index == progress.program.segments.size - 1 { progress.held } else { 0 }
+  if progress.index == progress.program.heating.size - 1 { progress.held } else { 0 }
 }
 
 pub spec fn Model.ended_as(self, ending: Ending) -> Model {
@@ -87,9 +87,9 @@ spec fn Progress.heated(self, before: Chamber) -> Model {
 
   fell_short = any zone in 0..3 { after.temperatures[zone] < setpoints[zone] }
   is_stuck = fell_short and lowest(after) <= lowest(before)
-  is_final = @index == @program.segments.size - 1
+  is_final = @index == @program.heating.size - 1
   held = @held + if @is_reached_in(before) { 1 } else { 0 }
-  moves_on = not is_final and held >= @program.segments[@index].hold and @is_reached_in(after)
+  moves_on = not is_final and held >= @program.heating[@index].hold and @is_reached_in(after)
 
   Progress {
     ..self,
@@ -102,12 +102,12 @@ spec fn Progress.heated(self, before: Chamber) -> Model {
 // A zone climbs at the program's rate for its own temperature, but not past the current segment's,
 // nor to more than 15 degrees above the coldest zone.
 pub spec fn Progress.setpoint(self, temperature: Temperature, coldest: Int) -> Int {
-  ramp = @program.segments.find_where(segment => temperature < segment.celsius * degree)
-  rate = if ramp is some(index) { @program.segments[index].rate } else { 0 }
+  ramp = @program.heating.find_where(segment => temperature < segment.celsius * degree)
+  rate = if ramp is some(index) { @program.heating[index].rate } else { 0 }
   min(temperature + rate, min(@target(), coldest + 15 * degree))
 }
 
-spec fn Progress.target(self) -> Int { @program.segments[@index].celsius * degree }
+spec fn Progress.target(self) -> Int { @program.heating[@index].celsius * degree }
 
 spec fn Progress.is_reached_in(self, chamber: Chamber) -> Bool {
   highest(chamber) >= @target() and lowest(chamber) >= @target() - 15 * degree

@@ -1,4 +1,5 @@
 // A firing program, and the check that it suits a load.
+import server/store
 import ./clay { Piece }
 import ./units { Rate, Temperature, degree, max_celsius, room, room_celsius }
 
@@ -13,30 +14,32 @@ pub data Segment { rate: Rate, celsius: Celsius, hold: HoldMinutes }
 pub fn Segment.target(self) -> Temperature { @celsius * degree }
 
 // Each segment ends hotter than the one before, so the last one's hold is at the peak.
-pub type Segments = List<Segment>
+pub type HeatingSegments = List<Segment>
   where 1 <= it.size <= max_segments and every i in 1..it.size { it[i - 1].celsius < it[i].celsius }
 
-pub data Program { segments: Segments }
+pub data Program { heating: HeatingSegments }
 
-pub fn Program.final_hold(self) -> HoldMinutes { @segments[@segments.size - 1].hold }
+pub Program is store.Row { heating as "segments" }
+
+pub fn Program.final_hold(self) -> HoldMinutes { @heating[@heating.size - 1].hold }
 
 // Where a segment's ramp begins.
 pub fn Program.start_of(self, index: Size) -> Temperature {
-  require index < @segments.size
+  require index < @heating.size
 
-  if index == 0 { room } else { @segments[index - 1].target() }
+  if index == 0 { room } else { @heating[index - 1].target() }
 }
 
 // How fast the program climbs through this temperature, or none if it goes no higher.
 pub fn Program.rate_at(self, temperature: Temperature) -> Rate? {
-  index = try @segments.find_where(segment => temperature < segment.target())
-  @segments[index].rate
+  index = try @heating.find_where(segment => temperature < segment.target())
+  @heating[index].rate
 }
 
 // A limit never falls as the clay gets hotter, so a ramp is only compared with it at its start.
 pub fn Program.suits(self, pieces: [Piece]) -> Bool {
-  every index in 0..@segments.size {
-    pieces.all(piece => @segments[index].rate <= piece.limit_at(@start_of(index)))
+  every index in 0..@heating.size {
+    pieces.all(piece => @heating[index].rate <= piece.limit_at(@start_of(index)))
   }
 }
 
@@ -61,7 +64,7 @@ pub fn Program.find_too_fast(self, pieces: [Piece]) -> TooFast? {
       and any piece in pieces { rate > piece.limit_at(@start_of(fault.index)) }
   }
 
-  for index, segment in @segments {
+  for index, segment in @heating {
     if clay.limit_at(pieces, @start_of(index)) is some(limit) and segment.rate > limit {
       return TooFast { index, limit }
     }

@@ -1,7 +1,7 @@
 // Parses a line into a request. README.md describes the protocol.
 import ./chamber { Strength, Zone }
 import ./clay { Millimeters, Moisture, Piece }
-import ./program { Celsius, HoldMinutes, Program, Segment, Segments }
+import ./program { Celsius, HoldMinutes, Program, Segment, HeatingSegments }
 import ./refusal { Refusal }
 import ./units { Rate }
 
@@ -76,7 +76,7 @@ fn parse_piece(arguments: [Str]) -> Piece? {
 fn parse_program(arguments: [Str]) -> Program? {
   var segments = List<Segment>()
   for argument in arguments { segments.push(try parse_segment(argument)) }
-  Program { segments: try Segments.of(segments) }
+  Program { heating: try HeatingSegments.of(segments) }
 }
 
 fn parse_segment(argument: Str) -> Segment? {

@@ -3,7 +3,7 @@ import ./program { Program, Segment }
 
 // Each tuple is a segment's rate, temperature and hold.
 pub fn program_of(segments: [(Int, Int, Int)]) -> Program {
-  Program { segments: segments.map(((rate, celsius, hold)) => Segment { rate, celsius, hold }) }
+  Program { heating: segments.map(((rate, celsius, hold)) => Segment { rate, celsius, hold }) }
 }
 
 // A stoneware glaze firing. It takes 130, 400 and 140 minutes for its three segments.

@@ -33,7 +33,7 @@ fn state_name(kiln: Kiln) -> Str {
   // A running firing with power is holding exactly when it's at its segment's temperature.
   spec is_heating = kiln.is_firing() and kiln.has_power()
   spec is_at_temperature =
-    kiln.firing is some(fired) and is_at(fired.program.segments[fired.index], kiln.chamber)
+    kiln.firing is some(fired) and is_at(fired.program.heating[fired.index], kiln.chamber)
   claim (result == "holding") == (is_heating and is_at_temperature)
   claim (result == "ramping") == (is_heating and not is_at_temperature)
 
@@ -61,7 +61,7 @@ fn firing_fields(firing: Firing) -> List<Text> {
   // These round down, so a zone that reads 100 has had all of its heat work.
   percentages = firing.work.map(work => "{work * 100 / firing.ideal.work}")
   [
-    "segment={firing.index + 1}/{firing.program.segments.size}",
+    "segment={firing.index + 1}/{firing.program.heating.size}",
     "held={firing.held}",
     "work={percentages.join(",")}",
   ]
