@@ -1,8 +1,12 @@
-// The pieces in a load, and how fast each may be heated.
+// The pieces in a load, and how fast each may be heated or cooled.
 import ./units { Rate, Temperature, degree }
 
 // Damp clay holds water until this temperature, and bursts if that boils too fast.
 pub const dry_from = 120 * degree
+
+// Cooling clay may crack if it falls too fast between these temperatures.
+pub const brittle_from = 650 * degree
+pub const brittle_until = 200 * degree
 
 const thin_clay_limit = 300
 const one_millimeter_limit = 1_500
@@ -38,3 +42,6 @@ pub fn limit_at(pieces: [Piece], temperature: Temperature) -> Rate? {
   delicate = try pieces.min_by(piece => piece.limit_at(temperature))
   delicate.limit_at(temperature)
 }
+
+// The load's limit once it's dry, which is also how fast it may cool while it's brittle.
+pub fn dry_limit(pieces: [Piece]) -> Rate? { limit_at(pieces, dry_from) }

@@ -10,12 +10,12 @@ pub fn run(edit kiln: Kiln, command: Command) -> Text {
     :add_piece(piece) => {
       kiln.add_piece(piece)
       drying_limit = clay.limit_at(kiln.pieces, room) else panic("a piece was just added")
-      limit = clay.limit_at(kiln.pieces, clay.dry_from) else panic("a piece was just added")
+      limit = clay.dry_limit(kiln.pieces) else panic("a piece was just added")
       "OK pieces={kiln.pieces.size} drying_limit={drying_limit} limit={limit}"
     }
     :fire(program) => {
       expected = kiln.fire(program)
-      "OK {status.times(kiln, expected)}"
+      "OK {status.outlook(kiln, expected)}"
     }
     :stop => {
       kiln.stop()
@@ -47,6 +47,6 @@ pub fn run(edit kiln: Kiln, command: Command) -> Text {
 pub fn answer(kiln: Kiln, query: Query, behind: Minutes) -> Text {
   match query {
     :status => "OK {status.describe(kiln, behind)}"
-    :check(program) => "OK {status.times(kiln, kiln.check_program(program))}"
+    :check(program) => "OK {status.outlook(kiln, kiln.check_program(program))}"
   }
 }

@@ -303,3 +303,48 @@ test "the night in README.md goes as it's shown" {
   expect kiln.send("ADVANCE 1207") == "OK minute=1927"
   expect kiln.send("OPEN") == "OK"
 }
+
+// ## The warning
+
+const heat = "60:1100:0 60:1220:20"
+
+fn thick_kiln() -> Kiln {
+  var kiln = Kiln()
+  expect kiln.send("PIECE 20 dry") == "OK pieces=1 drying_limit=75 limit=75"
+  kiln
+}
+
+test "a thick load that's left to cool by itself is fired with a warning, until it's taken out" {
+  var kiln = thick_kiln()
+  for verb in ["CHECK", "FIRE"] {
+    expect kiln.send("{verb} {heat}")
+      == "OK ends_at=1220 opens_at=2373 crack_risk=top,middle,bottom"
+  }
+
+  for minutes in [1, 1_500, 1_000_000] {
+    kiln.send_all(["ADVANCE {minutes}"])
+    expect kiln.send("STATUS")
+      .ends_with(" opens_at={max(kiln.minute, 2373)} crack_risk=top,middle,bottom")
+  }
+
+  kiln.send_all(["OPEN", "PIECE 6 damp"])
+  expect kiln.show(["crack_risk"]) == ""
+  expect not kiln.send("FIRE {glaze}").contains("crack_risk")
+}
+
+test "the warning goes by the most delicate piece's limit, and not its drying limit" {
+  var kiln = loaded_kiln()
+  for (limit, warning) in [(135, ""), (134, " crack_risk=top"), (125, " crack_risk=top,bottom")] {
+    kiln.send_all(["PIECE 6 dry {limit}"])
+    expect kiln.send("CHECK {heat}") == "OK ends_at=1220 opens_at=2373{warning}"
+  }
+}
+
+test "a cut during the heating puts a thick load at risk" {
+  var kiln = thick_kiln()
+  kiln.send_all(["FIRE 60:600:0", "ADVANCE 500", "CUT"])
+  expect kiln.at_risk == [false; 3]
+  kiln.send_all(["ADVANCE 1", "RESTORE"])
+  expect kiln.at_risk == [true; 3]
+  expect kiln.send("STATUS").ends_with(" crack_risk=top,middle,bottom last_cut=1 decision=resumed")
+}

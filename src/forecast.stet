@@ -1,20 +1,35 @@
 // Looks ahead by playing the rest of a firing on a copy, with the power on and the elements as
 // they are now.
-import ./chamber { Chamber, elements_off }
+import ./chamber { Chamber, Zone, elements_off }
+import ./clay { Piece }
+import ./crack_risk { AtRisk, no_risk }
 import ./firing { Ending, Firing }
 import ./model { Model, ending_decides }
 import ./units { Minutes, degree, max_celsius }
 
-pub data Forecast { ending: Ending, final_hold: Minutes, ends_in: Minutes, opens_in: Minutes }
+pub data Forecast {
+  ending: Ending,
+  final_hold: Minutes,
+  ends_in: Minutes,
+  opens_in: Minutes,
+  at_risk: AtRisk,
+}
 
 // With the power on, the firing is held and ends, and the lid unlatches, just as this says, to the
-// minute.
-pub spec fn Forecast.comes_true_of(self, start: Model) -> Bool {
+// minute. Until then, just these zones are put at risk.
+pub spec fn Forecast.comes_true_of(self, start: Model, pieces: [Piece]) -> Bool {
   is_firing_until(start, @ends_in)
     and start.after(@ends_in, true).ending() == @ending
     and start.after(@ends_in, true).final_hold() == @final_hold
     and is_latched_until(start, @opens_in)
     and not start.after(@opens_in, true).is_latched()
+    and are_risked(@at_risk, start, pieces, @opens_in)
+}
+
+spec fn are_risked(at_risk: AtRisk, start: Model, pieces: [Piece], minutes: Int) -> Bool {
+  every zone: Zone {
+    at_risk[Int(zone)] == start.risks(pieces, zone, minutes, true)
+  }
 }
 
 spec fn is_firing_until(start: Model, minutes: Int) -> Bool {
@@ -25,15 +40,16 @@ spec fn is_latched_until(start: Model, minutes: Int) -> Bool {
   every minute in 0..minutes { start.after(minute, true).is_latched() }
 }
 
-pub fn of(firing_now: Firing, chamber_now: Chamber) -> Forecast {
+pub fn of(firing_now: Firing, chamber_now: Chamber, pieces: [Piece]) -> Forecast {
   spec start = model.of(firing_now, chamber_now)
   claim (result.ending is :matured) == start.will_mature()
-  claim result.comes_true_of(start)
+  claim result.comes_true_of(start, pieces)
 
   // Every firing ends and every kiln cools, so no request can hang the server here.
   claim terminates
 
-  var firing = copy firing_now, chamber = chamber_now
+  limit = clay.dry_limit(pieces)
+  var firing = copy firing_now, chamber = chamber_now, at_risk = no_risk
 
   // In each minute the kiln is stuck, it does heat work or its coldest zone climbs. All have
   // limits.
@@ -48,7 +64,9 @@ pub fn of(firing_now: Firing, chamber_now: Chamber) -> Forecast {
       max_celsius * degree - chamber.coldest(),
     )
 
+    before = chamber
     firing.heat(edit chamber)
+    crack_risk.watch(edit at_risk, limit, before, chamber)
     ends_in += 1
   }
 
@@ -58,7 +76,9 @@ pub fn of(firing_now: Firing, chamber_now: Chamber) -> Forecast {
     invariant opens_in >= ends_in and model.of(firing, chamber) == start.after(opens_in, true)
     decreases chamber.hottest()
 
+    before = chamber
     chamber.pass_minute(elements_off)
+    crack_risk.watch(edit at_risk, limit, before, chamber)
     opens_in += 1
   }
 
@@ -67,5 +87,6 @@ pub fn of(firing_now: Firing, chamber_now: Chamber) -> Forecast {
     final_hold: if firing.is_on_final_segment() { firing.held } else { 0 },
     ends_in,
     opens_in,
+    at_risk,
   }
 }

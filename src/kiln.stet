@@ -3,6 +3,7 @@
 import server/store
 import ./chamber { Chamber, Strength, Zone, elements_off }
 import ./clay { Piece }
+import ./crack_risk { AtRisk, no_risk }
 import ./firing { Firing }
 import ./forecast { Forecast }
 import ./model { Model, is_gentle, stays_gentle, stays_idle }
@@ -25,6 +26,7 @@ pub type Kiln {
   pub readonly pieces: List<Piece> = [],
   pub readonly firing: Firing? = none,  // This is kept after it ends, until the load is taken out.
   pub readonly last_recovery: Recovery? = none,
+  pub readonly at_risk: AtRisk = no_risk,  // the zones that have cooled too fast for this load
   outage: Outage? = none,
 }
   // No load is ever fired by a program that's too fast for one of its pieces.
@@ -47,6 +49,10 @@ pub type Kiln {
   claim every method except [open] {
     if (old self).firing is some(earlier) { @firing is some(later) and later.follows(earlier) }
   }
+
+  // Only time puts a zone at risk, and it stays so until the load is taken out.
+  claim if @firing is none { @at_risk == no_risk }
+  claim every method except [advance, open] { @at_risk == (old self).at_risk }
 
   // Only the passing of time changes a temperature or the clock.
   claim every method except [advance, pass_minute] {
@@ -86,11 +92,11 @@ pub fn Kiln.forecast(self) -> Forecast? {
   // It comes true to the minute. A load that's going to be abandoned is only forecast to cool.
   spec is_doomed = @is_paused() and not @model().will_mature()
   spec start = if is_doomed { @model().ended_as(:abandoned) } else { @model() }
-  claim if result is some(expected) { expected.comes_true_of(start) }
+  claim if result is some(expected) { expected.comes_true_of(start, @pieces) }
 
   var restored = copy self
   _ = restored.restore_power()
-  forecast.of(try restored.firing, restored.chamber)
+  forecast.of(try restored.firing, restored.chamber, @pieces)
 }
 
 // ## The load
@@ -114,7 +120,7 @@ pub fn Kiln.check_program(self, program: Program) -> Forecast {
   if @firing is not none { fail Refusal.in_use }
   if @pieces.is_empty() { fail Refusal.empty }
   if program.find_too_fast(@pieces) is some(fault) { fail Refusal.too_fast(fault) }
-  expected = forecast.of(Firing(program), @chamber)
+  expected = forecast.of(Firing(program), @chamber, @pieces)
   if expected.ending is not :matured { fail Refusal.cannot_finish(expected.ending) }
   expected
 }
@@ -125,7 +131,7 @@ pub fn Kiln.fire(edit self, program: Program) -> Forecast {
   spec start = model.of(Firing(program), old @chamber)
   claim succeeds == (is_ready and program.suits(@pieces) and start.will_mature())
   claim if succeeds {
-    @model() == start and result.comes_true_of(start)
+    @model() == start and result.comes_true_of(start, @pieces)
   } else {
     identical(self, old self)
   }
@@ -164,6 +170,7 @@ pub fn Kiln.open(edit self) {
   @firing = none
   @pieces = []
   @last_recovery = none
+  @at_risk = no_risk
 }
 
 // ## Power
@@ -203,7 +210,7 @@ pub fn Kiln.restore_power(edit self) -> Decision? {
   outage = try @outage.take()
   if not outage.interrupted_firing { return none }
   edit firing = @firing else return none
-  if firing.is_running() and forecast.of(firing, @chamber).ending is not :matured {
+  if firing.is_running() and forecast.of(firing, @chamber, @pieces).ending is not :matured {
     firing.abandon()
   }
 
@@ -244,12 +251,21 @@ pub fn Kiln.advance(edit self, minutes: Minutes) {
   spec is_unheated = not (start.is_firing() and has_power)
   claim if is_unheated { @chamber.is_no_hotter_than(start.chamber) }
 
+  // A zone is at risk if it already was, or if one of these minutes cooled it too fast.
+  claim every zone: Zone {
+    @at_risk[Int(zone)]
+      == (old @at_risk[Int(zone)] or start.risks(@pieces, zone, minutes, has_power))
+  }
+
   proof stays_gentle(start, has_power, @pieces, minutes)
+  limit = clay.dry_limit(@pieces)
   for played in 0..minutes {
     invariant @model() == start.after(played, has_power)
     invariant if is_unheated { not (@is_firing() and has_power) }
 
+    before = @chamber
     @pass_minute()
+    crack_risk.watch(edit @at_risk, limit, before, @chamber)
 
     // Nothing more can happen in a cold kiln that isn't being heated, even if a firing is waiting
     // for power. So a long wait costs no more than a firing.

@@ -15,7 +15,13 @@ data Load { thickness: Thickness, is_damp: Bool, peak: Peak, drying_hold: Hold, 
 // Each event is followed by its span of minutes.
 type Event = wait | cut | restore | element(Zone, Strength) | try_lid
 
-type Watcher { load: Load, kiln: Kiln, plain: PlainKiln, work: [F64; 3] = [0.0; 3] }
+type Watcher {
+  load: Load,
+  kiln: Kiln,
+  plain: PlainKiln,
+  work: [F64; 3] = [0.0; 3],
+  at_risk: [Bool; 3] = [false; 3],
+}
 
 fn Load.limit(self, celsius: Int) -> Int {
   dry_limit = min(300, 1500 / @thickness)
@@ -56,6 +62,12 @@ fn Watcher.pass_minute(edit self) {
     expect temperature - before[zone] <= @load.limit(before[zone] / 60)
     expect temperature <= @load.peak * 60
     expect temperature == @plain.temperatures[zone] and later.work[zone] == @plain.work[zone]
+
+    if 200 * 60 < before[zone] <= 650 * 60 and before[zone] - temperature > @load.limit(120) {
+      @at_risk[zone] = true
+    }
+
+    expect @kiln.at_risk[zone] == @at_risk[zone]
 
     // Clay that has begun to fuse is never reheated from below 573 degrees.
     if @plain.has_fused and before.any(it => it < 573 * 60) { expect temperature <= before[zone] }
@@ -105,6 +117,7 @@ fn Watcher.try_a_cut(self) {
 // With nothing more going wrong, the forecast comes true to the minute.
 fn Watcher.finish(edit self) {
   expected = @kiln.forecast() else panic("there's a firing")
+  warning = @warning()
   @restore()
   for minute in 0..expected.opens_in {
     expect @kiln.is_latched() and @kiln.is_firing() == (minute < expected.ends_in)
@@ -112,6 +125,15 @@ fn Watcher.finish(edit self) {
   }
 
   expect not @kiln.is_latched() and @firing().ending == expected.ending
+  expect warning == Zone.all.filter(zone => @at_risk[Int(zone)]).map(zone => "{zone.name}")
+  expect @warning() == warning
+}
+
+// The zones that the status says are at risk.
+fn Watcher.warning(self) -> List<Text> {
+  shown = status.describe(@kiln, behind: 0)
+  names = shown.cut_text(" crack_risk=").1 else return []
+  names.cut(' ').0.split(',').map(name => "{name}")
 }
 
 test "no night harms the load or makes the controller lie" (

@@ -1,7 +1,7 @@
 // What happens to the kiln in a minute, as NOTES.md gives it. Claims and tests judge the controller
 // by this, so it mustn't use the controller's functions or limits, or one slip would change both.
 // It shares only the physics and the heat work curve.
-import ./chamber { Chamber, Temperatures }
+import ./chamber { Chamber, Temperatures, Zone }
 import ./clay { Piece }
 import ./firing { Ending, Firing }
 import ./heat_work
@@ -142,6 +142,27 @@ pub spec fn is_gentle(pieces: [Piece], before: Chamber, after: Chamber) -> Bool 
         <= piece.limit_at(before.temperatures[zone])
     }
   }
+}
+
+// Between these, a zone falls faster than a dry piece's limit, from above 200 degrees and at or
+// below 650.
+pub spec fn is_risky(pieces: [Piece], zone: Zone, before: Chamber, after: Chamber) -> Bool {
+  temperature = before.temperatures[Int(zone)]
+  fall = temperature - after.temperatures[Int(zone)]
+  200 * degree < temperature <= 650 * degree
+    and any piece in pieces { fall > piece.limit_at(120 * degree) }
+}
+
+// One of the next minutes puts this zone at risk.
+pub spec fn Model.risks(self, pieces: [Piece], zone: Zone, minutes: Int, has_power: Bool) -> Bool {
+  if minutes <= 0 { return false }
+  @risks(pieces, zone, minutes - 1, has_power)
+    or is_risky(
+      pieces,
+      zone,
+      @after(minutes - 1, has_power).chamber,
+      @after(minutes, has_power).chamber,
+    )
 }
 
 pub spec fn Model.suits(self, pieces: [Piece]) -> Bool {

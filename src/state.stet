@@ -22,6 +22,10 @@ pub State is saved_state.Stored {
       tx.keeps_rule("a piece is kept until it's unloaded", keeps_pieces(before.kiln, after.kiln))
     proved require kept_pieces
 
+    kept_risk =
+      tx.keeps_rule("a risk is kept until it's unloaded", keeps_risk(before.kiln, after.kiln))
+    proved require kept_risk
+
     kept_time =
       tx.keeps_rule("only time changes a temperature", keeps_time(before.kiln, after.kiln))
     proved require kept_time
@@ -49,6 +53,10 @@ fn keeps_pieces(before: Kiln, after: Kiln) -> Bool {
   }
 
   after.pieces.size >= before.pieces.size and after.pieces[..before.pieces.size] == before.pieces
+}
+
+fn keeps_risk(before: Kiln, after: Kiln) -> Bool {
+  after.firing is none or every zone in 0..3 { after.at_risk[zone] or not before.at_risk[zone] }
 }
 
 fn keeps_time(before: Kiln, after: Kiln) -> Bool {

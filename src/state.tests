@@ -1,5 +1,5 @@
 import ./clay { Piece }
-import ./samples { glaze }
+import ./samples { glaze, program_of }
 
 fn loaded_with(thicknesses: [Int]) -> Kiln {
   var kiln = Kiln()
@@ -38,6 +38,15 @@ test "before a firing, a change can add pieces or take them all out, but can't f
   expect keeps_pieces(before, loaded_with([5, 20, 6])) and keeps_pieces(before, Kiln())
   expect not keeps_pieces(before, loaded_with([5]))
   expect not keeps_pieces(before, loaded_with([5, 6, 20]))
+}
+
+test "a change can't forget that a zone was at risk, except by unloading the kiln" {
+  safe = kiln_after(5_000)
+  var at_risk = loaded_with([20])
+  _ = at_risk.fire(program_of([(60, 700, 0)]))
+  at_risk.advance(5_000)
+  expect keeps_risk(safe, at_risk) and keeps_risk(at_risk, at_risk) and keeps_risk(at_risk, Kiln())
+  expect not keeps_risk(at_risk, safe)
 }
 
 test "a change can't set the clock back, or cool the kiln while the clock stands still" {

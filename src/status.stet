@@ -1,4 +1,5 @@
 // Describes the kiln in one line, so that all of a poll's figures are from the same minute.
+import ./chamber { Zone }
 import ./firing { Firing, is_at }
 import ./forecast { Forecast }
 import ./kiln { Kiln }
@@ -54,8 +55,10 @@ fn celsius(temperature: Temperature) -> Text {
 
 fn weak_names(kiln: Kiln) -> Text {
   zones = kiln.chamber.weak_zones()
-  if zones.is_empty() { "none" } else { zones.map(zone => "{zone.name}").join(",") }
+  if zones.is_empty() { "none" } else { names(zones) }
 }
+
+fn names(zones: [Zone]) -> Text { zones.map(zone => "{zone.name}").join(",") }
 
 fn firing_fields(firing: Firing) -> List<Text> {
   // These round down, so a zone that reads 100 has had all of its heat work.
@@ -72,12 +75,28 @@ fn forecast_fields(kiln: Kiln, firing: Firing) -> List<Text> {
   [
     "outcome={expected.ending.name}",
     "final_hold={expected.final_hold}/{firing.program.final_hold()}",
-    times(kiln, expected),
+    outlook(kiln, expected),
   ]
 }
 
+// The times that are forecast, and then the warning if there is one.
+pub fn outlook(kiln: Kiln, expected: Forecast) -> Text {
+  zones = zones_to_warn_of(kiln, expected)
+  warning = if zones.is_empty() { "" } else { " crack_risk={names(zones)}" }
+  "{times(kiln, expected)}{warning}"
+}
+
+fn zones_to_warn_of(kiln: Kiln, expected: Forecast) -> List<Zone> {
+  // A zone that has been at risk is named, whatever the forecast is now.
+  claim every zone: Zone {
+    result.has(zone) == (kiln.at_risk[Int(zone)] or expected.at_risk[Int(zone)])
+  }
+
+  Zone.all.filter(zone => kiln.at_risk[Int(zone)] or expected.at_risk[Int(zone)])
+}
+
 // Once the firing has ended, only the opening time is given.
-pub fn times(kiln: Kiln, expected: Forecast) -> Text {
+fn times(kiln: Kiln, expected: Forecast) -> Text {
   opens = "opens_at={kiln.minute + expected.opens_in}"
   if expected.ends_in == 0 { opens } else { "ends_at={kiln.minute + expected.ends_in} {opens}" }
 }
