@@ -1,6 +1,6 @@
 // A firing program, and the check that it suits a load.
 import server/store
-import ./clay { Piece }
+import ./clay { Piece, brittle_from }
 import ./units { Rate, Temperature, degree, max_celsius, room, room_celsius }
 
 const max_segments = 32
@@ -8,7 +8,7 @@ const max_segments = 32
 pub type Celsius = Int where room_celsius < it <= max_celsius
 pub type HoldMinutes = Int where 0 <= it <= 24 * 60
 
-// A ramp up to a temperature, and then a hold there.
+// A ramp to a temperature, and then a hold there.
 pub data Segment { rate: Rate, celsius: Celsius, hold: HoldMinutes }
 
 pub fn Segment.target(self) -> Temperature { @celsius * degree }
@@ -17,13 +17,31 @@ pub fn Segment.target(self) -> Temperature { @celsius * degree }
 pub type HeatingSegments = List<Segment>
   where 1 <= it.size <= max_segments and every i in 1..it.size { it[i - 1].celsius < it[i].celsius }
 
-pub data Program { heating: HeatingSegments }
+// Each segment ends cooler than the one before.
+pub type CoolingSegments = List<Segment>
+  where every i in 1..it.size { it[i - 1].celsius > it[i].celsius }
+
+pub data Program { heating: HeatingSegments, cooling: CoolingSegments = [] }
+  where cooling.size <= max_segments - heating.size
+    and (cooling.is_empty() or cooling[0].celsius < heating[heating.size - 1].celsius)
 
 pub Program is store.Row { heating as "segments" }
 
+// Divides the segments after the hottest, or gives none unless they rise to it and then fall.
+pub fn Program.from_segments(segments: [Segment]) -> Program? {
+  peak = try segments.find_max_by(segment => segment.celsius)
+  if segments.size > max_segments { return none }
+  heating = try HeatingSegments.of(copy segments[..peak + 1])
+  cooling = try CoolingSegments.of(copy segments[peak + 1..])
+  if cooling.first()?.celsius == segments[peak].celsius { return none }
+  Program { heating, cooling }
+}
+
+pub fn Program.segment_count(self) -> Size { @heating.size + @cooling.size }
+
 pub fn Program.final_hold(self) -> HoldMinutes { @heating[@heating.size - 1].hold }
 
-// Where a segment's ramp begins.
+// Where a heating segment's ramp begins.
 pub fn Program.start_of(self, index: Size) -> Temperature {
   require index < @heating.size
 
@@ -36,8 +54,16 @@ pub fn Program.rate_at(self, temperature: Temperature) -> Rate? {
   @heating[index].rate
 }
 
-// A limit never falls as the clay gets hotter, so a ramp is only compared with it at its start.
 pub fn Program.suits(self, pieces: [Piece]) -> Bool {
+  @heats_gently(pieces) and @cooling.all(segment => segment.cools_gently(pieces))
+}
+
+fn Segment.cools_gently(self, pieces: [Piece]) -> Bool {
+  @celsius >= 650 or pieces.all(piece => @rate <= piece.limit_at(120 * degree))
+}
+
+// A limit never falls as the clay gets hotter, so a ramp is only compared with it at its start.
+fn Program.heats_gently(self, pieces: [Piece]) -> Bool {
   every index in 0..@heating.size {
     pieces.all(piece => @heating[index].rate <= piece.limit_at(@start_of(index)))
   }
@@ -52,6 +78,7 @@ pub proof fn suits_throughout(program: Program, pieces: [Piece], temperature: Te
   }
 }
 
+// The index counts all of the segments.
 pub data TooFast { index: Size, limit: Rate }
 
 // Finds the first segment that's too fast for one of the pieces.
@@ -59,9 +86,14 @@ pub fn Program.find_too_fast(self, pieces: [Piece]) -> TooFast? {
   claim (result is none) == @suits(pieces)
 
   // There's a temperature at which the program really would climb faster than a piece may.
-  claim if result is some(fault) {
+  claim if result is some(fault) and fault.index < @heating.size {
     @rate_at(@start_of(fault.index)) is some(rate)
       and any piece in pieces { rate > piece.limit_at(@start_of(fault.index)) }
+  }
+
+  // Or else the segment that it names cools too fast.
+  claim if result is some(fault) and fault.index >= @heating.size {
+    not @cooling[fault.index - @heating.size].cools_gently(pieces)
   }
 
   for index, segment in @heating {
@@ -70,5 +102,8 @@ pub fn Program.find_too_fast(self, pieces: [Piece]) -> TooFast? {
     }
   }
 
-  none
+  limit = try clay.dry_limit(pieces)
+  index =
+    try @cooling.find_where(segment => segment.target() < brittle_from and segment.rate > limit)
+  TooFast { index: @heating.size + index, limit }
 }
