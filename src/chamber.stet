@@ -53,7 +53,7 @@ pub fn Chamber.pass_minute(edit self, setpoints: Temperatures) {
   ]
 }
 
-fn Chamber.next_temperature(self, zone: Zone, setpoint: Temperature) -> Temperature {
+pub fn Chamber.next_temperature(self, zone: Zone, setpoint: Temperature) -> Temperature {
   // A zone only gets hotter if it's asked to, and no hotter than it's asked.
   claim result <= max(@temperatures[Int(zone)], setpoint)
 

@@ -1,6 +1,8 @@
-// The controller for one firing. It follows the program, and stops on heat work and not on time.
+// The controller for one firing. It follows the program, and stops heating on heat work and not on
+// time.
 import server/store
-import ./chamber { Chamber, Temperatures, elements_off }
+import ./chamber { Chamber, Temperatures, Zone, elements_off }
+import ./cooling { Brake, Cooling }
 import ./heat_work { Ideal, Work }
 import ./model
 import ./program { Program, Segment }
@@ -18,6 +20,7 @@ const max_minutes_stuck = 12 * 60
 const fusing = 800 * degree
 const quartz_inversion = 573 * degree
 
+// How the heating ended, which is the firing's outcome.
 pub type Ending =
   | matured    // Every zone has had the program's heat work.
   | overfired  // A zone has had twice that.
@@ -29,19 +32,26 @@ pub type Ending =
 pub type Firing {
   pub readonly program: Program,
   pub readonly ideal: Ideal,
-  pub readonly index: Size = 0,           // of the current segment
-  pub readonly held: Minutes = 0,         // in the current segment's hold
+  pub readonly index: Size = 0,  // of the current heating segment, or the last that was begun
+  pub readonly held: Minutes = 0,  // in that segment's hold
   pub readonly work: [Work; 3] = [0; 3],  // for each zone
   pub readonly ending: Ending? = none,
   pub readonly minutes_stuck: Minutes = 0,
   pub readonly peak: Temperature = room,  // the hottest that any zone has been
-} where index < program.heating.size
+  pub readonly cooling: Cooling? = none,  // from when the cooling segments begin
+}
+  where index < program.heating.size
+    and if cooling is some(begun) { begun.index < program.cooling.size }
+  // The cooling segments begin as soon as the heating ends, unless it was stopped.
+  claim (@cooling is not none)
+    == (@ending is some(ending) and ending is not :stopped and @program.cooling.size > 0)
+
   // A matured load has had its heat work in every zone, and not twice that in any.
   claim if @ending is some(:matured) {
     every work in @work { @ideal.work <= work and work / 2 < @ideal.work }
   }
 
-  // A firing doesn't go on once every zone has had enough, or any has had twice that.
+  // The heating doesn't go on once every zone has had enough, or any has had twice that.
   claim if @ending is none {
     @work.any(work => work < @ideal.work) and @work.all(work => work / 2 < @ideal.work)
   }
@@ -75,10 +85,17 @@ pub fn Firing.follows(self, earlier: Firing) -> Bool {
     and (every zone in 0..3 { @work[zone] >= earlier.work[zone] })
     and (@index > earlier.index or (@index == earlier.index and @held >= earlier.held))
     and @peak >= earlier.peak
-    and (earlier.ending is none or self == earlier)
+    and (earlier.is_heating()
+      or (@ending, @index, @held) == (earlier.ending, earlier.index, earlier.held))
+    and cooling.follows(@cooling, earlier.cooling)
+    and (earlier.is_running() or self == earlier)
 }
 
-pub fn Firing.is_running(self) -> Bool { @ending is none }
+pub fn Firing.is_heating(self) -> Bool { @ending is none }
+
+pub fn Firing.is_cooling(self) -> Bool { @cooling is some(cooling) and not cooling.is_over }
+
+pub fn Firing.is_running(self) -> Bool { @is_heating() or @is_cooling() }
 
 // Either no zone has been to 800 degrees, or every zone is still at 573 or above.
 pub spec fn Firing.is_unchilled_in(self, chamber: Chamber) -> Bool {
@@ -114,9 +131,9 @@ pub spec fn is_at(segment: Segment, chamber: Chamber) -> Bool {
     and every temperature in chamber.temperatures { temperature >= (segment.celsius - 15) * degree }
 }
 
-// Runs the elements for one minute.
+// Runs the elements for one minute of the heating.
 pub fn Firing.heat(edit self, edit chamber: Chamber) {
-  require @is_running()
+  require @is_heating()
 
   claim model.of(self, chamber) == model.of(old self, old chamber).next(has_power: true)
 
@@ -136,10 +153,10 @@ pub fn Firing.heat(edit self, edit chamber: Chamber) {
     @index == old @index + 1 and @held == 0 and served >= segment.hold and is_at(segment, chamber)
   }
 
-  claim if @is_running() { @is_unchilled_in(chamber) }
+  claim if @is_heating() { @is_unchilled_in(chamber) }
 
   // Each minute brings the end nearer.
-  claim @minutes_stuck >= old @minutes_stuck and (not @is_running() or @minutes_stuck < 12 * 60)
+  claim @minutes_stuck >= old @minutes_stuck and (not @is_heating() or @minutes_stuck < 12 * 60)
   claim @minutes_stuck > old @minutes_stuck
     or @work[0] > old @work[0]
     or chamber.coldest() > (old chamber).coldest()
@@ -167,9 +184,9 @@ pub fn Firing.heat(edit self, edit chamber: Chamber) {
   @measure(chamber)
 }
 
-// Lets one minute pass without power.
+// Lets one minute of the heating pass without power.
 pub fn Firing.coast(edit self, edit chamber: Chamber) {
-  require @is_running()
+  require @is_heating()
 
   claim model.of(self, chamber) == model.of(old self, old chamber).next(has_power: false)
 
@@ -180,21 +197,49 @@ pub fn Firing.coast(edit self, edit chamber: Chamber) {
   @measure(chamber)
 }
 
+// Runs the elements for one minute of a cooling segment. Returns whether one had to stay off to
+// prevent overfiring.
+pub fn Firing.cool(edit self, edit chamber: Chamber) -> Bool {
+  require @is_cooling()
+
+  claim model.of(self, chamber) == model.of(old self, old chamber).next(has_power: true)
+  claim result == model.of(old self, old chamber).withholds()
+
+  edit cooling = @cooling else panic("the firing is cooling")
+  var setpoints = elements_off, has_withheld = false
+  for zone in Zone.all {
+    brake = Brake(@program.cooling[cooling.index], chamber, zone)
+    work = @work[Int(zone)] + brake.work
+    if brake.work > 0 and work / overfired_factor >= @ideal.work {
+      has_withheld = true
+    } else {
+      setpoints[Int(zone)] = brake.setpoint
+      @work[Int(zone)] = work
+    }
+  }
+
+  before = chamber
+  chamber.pass_minute(setpoints)
+  cooling.count_minute(@program.cooling, before, chamber)
+  has_withheld
+}
+
 pub fn Firing.stop(edit self) {
   require @is_running()
 
-  @ending = :stopped
+  if edit @cooling is some(cooling) { cooling.is_over = true } else { @ending = :stopped }
 }
 
 pub fn Firing.abandon(edit self) {
-  require @is_running()
+  require @is_heating()
 
   @ending = :abandoned
+  @cooling = cooling.begin(@program)
 }
 
-// Adds a minute's heat work, and ends the firing if it's time to.
+// Adds a minute's heat work, and ends the heating if it's time to.
 fn Firing.measure(edit self, chamber: Chamber) {
-  require @is_running()
+  require @is_heating()
 
   claim model.of(self, chamber) == model.progress_of(old self).measured(chamber)
 
@@ -214,4 +259,6 @@ fn Firing.measure(edit self, chamber: Chamber) {
   } else {
     none
   }
+
+  if @ending is not none { @cooling = cooling.begin(@program) }
 }

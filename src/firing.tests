@@ -78,3 +78,84 @@ test "clay is chilled only if it has been to 800 degrees and is now below 573" {
     expect (firing.ending == :chilled) == expected
   }
 }
+
+// ## Cooling
+
+// The heating is abandoned before it begins, so these segments start with no heat work.
+fn cooling_by(segments: List<(Int, Int, Int)>, peak: Int = 1300) -> Firing {
+  var firing = Firing(program_of([(60, peak, 0)] + segments))
+  firing.abandon()
+  firing
+}
+
+fn chamber_at(celsius: [Int; 3]) -> Chamber {
+  Chamber { temperatures: [celsius[0] * degree, celsius[1] * degree, celsius[2] * degree] }
+}
+
+test "the cooling begins when the heating ends, from whichever segment, unless it was stopped" {
+  program = program_of([(150, 1220, 0), (150, 1225, 0), (75, 300, 0)])
+  var firing = Firing(program), chamber = Chamber { strengths: [100, 100, 60] }
+  var stopped = copy firing
+  stopped.stop()
+  expect not stopped.is_running() and stopped.cooling is none
+
+  while firing.is_heating() { firing.heat(edit chamber) }
+  expect firing.index == 0 and firing.cooling == Cooling {} and firing.is_running()
+  firing.stop()
+  expect not firing.is_running() and firing.ending == :matured
+}
+
+test "each zone falls at the rate, stops at the temperature, or is kept where it is" {
+  var firing = cooling_by([(120, 800, 0)]), chamber = chamber_at([900, 801, 500])
+  _ = firing.cool(edit chamber)
+  expect chamber == chamber_at([898, 800, 500])
+}
+
+test "a zone gains heat work only if its fall is slowed and it's left above 650 degrees" {
+  // Left alone, these zones would fall at 136, 119 and 127 degrees an hour.
+  var firing = cooling_by([(120, 100, 0)]), chamber = chamber_at([653, 653, 652])
+  _ = firing.cool(edit chamber)
+  expect chamber.temperatures == [651 * degree, 651 * degree + 1, 650 * degree]
+  expect firing.work == [heat_work.per_minute(651 * degree), 0, 0]
+}
+
+test "an element stays off for a minute that would give its zone twice its heat work" {
+  fresh = cooling_by([(60, 700, 0)], peak: 1000)
+  last_straw = 2 * fresh.ideal.work - heat_work.per_minute(899 * degree)
+  var firing = Firing { ..fresh, work: [last_straw, last_straw - 1, 0] }
+  var chamber = chamber_at([900; 3]), unheated = chamber_at([900; 3])
+  unheated.pass_minute(elements_off)
+  expect firing.cool(edit chamber)
+  expect chamber.temperatures == [unheated.temperatures[0], 899 * degree, 899 * degree]
+  expect firing.work[..2] == [last_straw, 2 * fresh.ideal.work - 1]
+}
+
+test "an overfired zone falls freely to 650 degrees, and is slowed from there" {
+  fresh = cooling_by([(60, 100, 0)], peak: 1000)
+  var firing = Firing { ..fresh, ending: :overfired, work: [2 * fresh.ideal.work; 3] }
+  var chamber = chamber_at([652, 651, 650])
+  expect firing.cool(edit chamber)
+  expect chamber.temperatures == [652 * degree - 136, 650 * degree, 649 * degree]
+  expect not firing.cool(edit chamber)
+}
+
+test "a cooling hold is served up to 15 degrees below, and given up beyond that" {
+  for (zones, expected) in [
+    ([800, 800, 785], Cooling { held: 1 }),
+    ([800, 800, 784], Cooling { index: 1 }),
+    ([801, 800, 800], Cooling {}),
+    ([802, 800, 700], Cooling {}),
+  ] {
+    var firing = cooling_by([(60, 800, 2), (60, 700, 0)]), chamber = chamber_at(zones)
+    _ = firing.cool(edit chamber)
+    expect firing.cooling == expected
+  }
+}
+
+test "a cold kiln gives up one cooling segment a minute" {
+  var firing = cooling_by([(60, 800, 30), (60, 700, 30)]), chamber = Chamber {}
+  for expected in [Cooling { index: 1 }, Cooling { index: 1, is_over: true }] {
+    _ = firing.cool(edit chamber)
+    expect firing.cooling == expected
+  }
+}

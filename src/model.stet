@@ -5,8 +5,10 @@ import ./chamber { Chamber, Temperatures, Zone }
 import ./clay { Piece }
 import ./firing { Ending, Firing }
 import ./heat_work
-import ./program { Program, suits_throughout }
+import ./program { Program, Segment, suits_throughout }
 import ./units { Temperature, degree, room }
+
+pub spec data CoolingProgress { index: Int, held: Int, is_over: Bool }
 
 pub spec data Progress {
   program: Program,
@@ -17,7 +19,10 @@ pub spec data Progress {
   minutes_stuck: Int,
   peak: Int,
   ending: Ending?,
-} where 0 <= index < program.heating.size
+  cooling: CoolingProgress?,
+}
+  where 0 <= index < program.heating.size
+    and if cooling is some(begun) { 0 <= begun.index < program.cooling.size }
 
 pub spec data Model { progress: Progress?, chamber: Chamber }
 
@@ -31,6 +36,11 @@ pub spec fn progress_of(firing: Firing) -> Progress {
     minutes_stuck: firing.minutes_stuck,
     peak: firing.peak,
     ending: firing.ending,
+    cooling: if firing.cooling is some(begun) {
+      CoolingProgress { index: begun.index, held: begun.held, is_over: begun.is_over }
+    } else {
+      none
+    },
   }
 }
 
@@ -38,9 +48,21 @@ pub spec fn of(firing: Firing?, chamber: Chamber) -> Model {
   Model { progress: if firing is some(fired) { progress_of(fired) } else { none }, chamber }
 }
 
-pub spec fn Model.is_firing(self) -> Bool {
+pub spec fn Model.is_heating(self) -> Bool {
   @progress is some(progress) and progress.ending is none
 }
+
+// The cooling segment that's running, if one is.
+pub spec fn Model.cooling_segment(self) -> Segment? {
+  progress = try @progress
+  cooling = try progress.cooling
+  if progress.ending is none or cooling.is_over { return none }
+  progress.program.cooling[cooling.index]
+}
+
+pub spec fn Model.is_cooling(self) -> Bool { @cooling_segment() is not none }
+
+pub spec fn Model.is_firing(self) -> Bool { @is_heating() or @is_cooling() }
 
 pub spec fn Model.is_latched(self) -> Bool { @is_firing() or highest(@chamber) > 50 * degree }
 
@@ -48,6 +70,10 @@ pub spec fn Model.next(self, has_power: Bool) -> Model {
   opaque
   unheated = driven(@chamber, [room; 3])
   progress = @progress else return Model { progress: none, chamber: unheated }
+  if @is_cooling() and has_power and progress.cooling is some(cooling) {
+    return progress.cooled(cooling, @chamber)
+  }
+
   if progress.ending is not none { return Model { progress, chamber: unheated } }
   if has_power { progress.heated(@chamber) } else { progress.measured(unheated) }
 }
@@ -58,7 +84,7 @@ pub spec fn Model.after(self, minutes: Int, has_power: Bool) -> Model {
 
 pub spec fn Model.ending(self) -> Ending? { @progress?.ending }
 
-// The minutes that the last segment has been held for, which is 0 until it's reached.
+// The minutes that the hottest segment has been held for, which is 0 until it's reached.
 pub spec fn Model.final_hold(self) -> Int {
   progress = @progress else return 0
   if progress.index == progress.program.heating.size - 1 { progress.held } else { 0 }
@@ -66,7 +92,23 @@ pub spec fn Model.final_hold(self) -> Int {
 
 pub spec fn Model.ended_as(self, ending: Ending) -> Model {
   progress = @progress else return self
-  Model { ..self, progress: Progress { ..progress, ending } }
+  Model { ..self, progress: progress.ended_as(ending) }
+}
+
+// When the heating ends with any outcome but `stopped`, the first cooling segment begins at once.
+spec fn Progress.ended_as(self, ending: Ending) -> Progress {
+  if ending is :stopped or @program.cooling.size == 0 { return Progress { ..self, ending } }
+  Progress { ..self, ending, cooling: CoolingProgress { index: 0, held: 0, is_over: false } }
+}
+
+// A stop during the cooling segments keeps the outcome.
+pub spec fn Model.stopped(self) -> Model {
+  progress = @progress else return self
+  cooling = progress.cooling else return @ended_as(:stopped)
+  Model {
+    ..self,
+    progress: Progress { ..progress, cooling: CoolingProgress { ..cooling, is_over: true } },
+  }
 }
 
 spec data Wait { minutes: Int }
@@ -113,7 +155,7 @@ spec fn Progress.is_reached_in(self, chamber: Chamber) -> Bool {
   highest(chamber) >= @target() and lowest(chamber) >= @target() - 15 * degree
 }
 
-// Each zone gets the heat work of its own temperature, and then the firing may end.
+// Each zone gets the heat work of its own temperature, and then the heating may end.
 pub spec fn Progress.measured(self, chamber: Chamber) -> Model {
   top = @work[0] + heat_work.per_minute(chamber.temperatures[0])
   middle = @work[1] + heat_work.per_minute(chamber.temperatures[1])
@@ -131,7 +173,77 @@ pub spec fn Progress.measured(self, chamber: Chamber) -> Model {
     none
   }
 
-  Model { progress: Progress { ..self, work: [top, middle, bottom], peak, ending }, chamber }
+  measured = Progress { ..self, work: [top, middle, bottom], peak }
+  Model {
+    progress: if ending is some(outcome) { measured.ended_as(outcome) } else { measured },
+    chamber,
+  }
+}
+
+spec fn Progress.cooled(self, cooling: CoolingProgress, before: Chamber) -> Model {
+  require 0 <= cooling.index < @program.cooling.size
+
+  segment = @program.cooling[cooling.index]
+  after = driven(before, [
+    @cooling_setpoint(segment, before, :top),
+    @cooling_setpoint(segment, before, :middle),
+    @cooling_setpoint(segment, before, :bottom),
+  ])
+  work: [Int; 3] = [
+    @work[0] + cooling_work(before, after, :top),
+    @work[1] + cooling_work(before, after, :middle),
+    @work[2] + cooling_work(before, after, :bottom),
+  ]
+
+  target = segment.celsius * degree
+  counts = highest(before) <= target and lowest(before) >= target - 15 * degree
+  held = cooling.held + if counts { 1 } else { 0 }
+  ends = highest(after) <= target and (held >= segment.hold or lowest(after) < target - 15 * degree)
+  later = if ends and cooling.index + 1 < @program.cooling.size {
+    CoolingProgress { index: cooling.index + 1, held: 0, is_over: false }
+  } else {
+    CoolingProgress { index: cooling.index, held, is_over: ends }
+  }
+
+  Model { progress: Progress { ..self, work, cooling: later }, chamber: after }
+}
+
+// A zone falls no faster than the segment's rate, nor below its temperature. One that's already
+// below is kept where it is.
+spec fn floor_of(segment: Segment, temperature: Temperature) -> Temperature {
+  target = segment.celsius * degree
+  if temperature <= target { temperature } else { max(temperature - segment.rate, target) }
+}
+
+// A zone gains heat work if its element slows its fall and leaves it above 650 degrees.
+spec fn cooling_work(before: Chamber, after: Chamber, zone: Zone) -> Int {
+  temperature = after.temperatures[Int(zone)]
+  is_slowed = temperature > driven(before, [room; 3]).temperatures[Int(zone)]
+  if is_slowed and temperature > 650 * degree { heat_work.per_minute(temperature) } else { 0 }
+}
+
+// Slowing this zone's fall would add to its heat work, and leave that at twice the target or more.
+pub spec fn Progress.would_overfire(self, segment: Segment, before: Chamber, zone: Zone) -> Bool {
+  floor = floor_of(segment, before.temperatures[Int(zone)])
+  gain = cooling_work(before, driven(before, [floor; 3]), zone)
+  gain > 0 and @work[Int(zone)] + gain >= 2 * @needed
+}
+
+spec fn Progress.cooling_setpoint(
+  self,
+  segment: Segment,
+  before: Chamber,
+  zone: Zone,
+) -> Temperature {
+  if @would_overfire(segment, before, zone) { return room }
+  floor_of(segment, before.temperatures[Int(zone)])
+}
+
+// In the next minute with power, an element stays off to prevent overfiring.
+pub spec fn Model.withholds(self) -> Bool {
+  progress = @progress else return false
+  segment = @cooling_segment() else return false
+  any zone: Zone { progress.would_overfire(segment, @chamber, zone) }
 }
 
 // No piece rises by more than its limit between these, whichever zone it's in.
