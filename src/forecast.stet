@@ -54,11 +54,11 @@ pub fn of(firing_now: Firing, chamber_now: Chamber, pieces: [Piece]) -> Forecast
   // In each minute the kiln is stuck, it does heat work or its coldest zone climbs. All have
   // limits.
   var ends_in = 0
-  while firing.is_running() {
+  while firing.is_heating() {
     invariant ends_in >= 0 and model.of(firing, chamber) == start.after(ends_in, true)
     invariant is_firing_until(start, ends_in)
     decreases (
-      if firing.is_running() { 1 } else { 0 },
+      if firing.is_heating() { 1 } else { 0 },
       max(12 * 60 - firing.minutes_stuck, 0),
       max(2 * firing.ideal.work - firing.work[0], 0),
       max_celsius * degree - chamber.coldest(),
@@ -71,6 +71,13 @@ pub fn of(firing_now: Firing, chamber_now: Chamber, pieces: [Piece]) -> Forecast
   }
 
   proof ending_decides(start, ends_in)
+  while firing.is_cooling() {
+    before = chamber
+    _ = firing.cool(edit chamber)
+    crack_risk.watch(edit at_risk, limit, before, chamber)
+    ends_in += 1
+  }
+
   var opens_in = ends_in
   while not chamber.is_cool() {
     invariant opens_in >= ends_in and model.of(firing, chamber) == start.after(opens_in, true)

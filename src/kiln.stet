@@ -37,11 +37,12 @@ pub type Kiln {
     every temperature in @chamber.temperatures { temperature <= 50 * degree }
   }
 
-  // A running firing has never been chilled, since its peak never falls and an ending is final.
+  // A load that's being heated has never been chilled, since its peak never falls and an ending is
+  // final.
   claim if @firing is some(firing) and firing.ending is none { firing.is_unchilled_in(@chamber) }
 
   // A firing never runs through a power cut without a decision being owed for it.
-  claim if @outage is some(outage) and @firing is some(firing) and firing.ending is none {
+  claim if @outage is some(outage) and @firing is some(firing) and firing.is_running() {
     outage.interrupted_firing
   }
 
@@ -81,16 +82,18 @@ pub fn Kiln.new() -> Kiln { Kiln {} }
 
 pub fn Kiln.is_firing(self) -> Bool { @firing is some(firing) and firing.is_running() }
 
+pub fn Kiln.is_heating(self) -> Bool { @firing is some(firing) and firing.is_heating() }
+
 pub spec fn Kiln.model(self) -> Model { model.of(@firing, @chamber) }
 
-pub spec fn Kiln.is_paused(self) -> Bool { @is_firing() and not @has_power() }
+pub spec fn Kiln.is_heating_paused(self) -> Bool { @is_heating() and not @has_power() }
 
 // During a power cut, this supposes that the power comes back now.
 pub fn Kiln.forecast(self) -> Forecast? {
   claim (result is none) == (@firing is none)
 
   // It comes true to the minute. A load that's going to be abandoned is only forecast to cool.
-  spec is_doomed = @is_paused() and not @model().will_mature()
+  spec is_doomed = @is_heating_paused() and not @model().will_mature()
   spec start = if is_doomed { @model().ended_as(:abandoned) } else { @model() }
   claim if result is some(expected) { expected.comes_true_of(start, @pieces) }
 
@@ -144,8 +147,7 @@ pub fn Kiln.fire(edit self, program: Program) -> Forecast {
 
 pub fn Kiln.stop(edit self) {
   claim succeeds == (old self).is_firing()
-  claim @model()
-    == if succeeds { (old self).model().ended_as(:stopped) } else { (old self).model() }
+  claim @model() == if succeeds { (old self).model().stopped() } else { (old self).model() }
 
   edit firing = @firing else fail Refusal.not_firing
   if not firing.is_running() { fail Refusal.not_firing }
@@ -189,9 +191,9 @@ pub fn Kiln.cut_power(edit self) {
 pub fn Kiln.restore_power(edit self) -> Decision? {
   claim @has_power()
 
-  // A firing that's waiting for power goes on exactly when it can still mature.
+  // Heating that's waiting for power goes on exactly when it can still mature.
   spec before = (old self).model()
-  spec was_paused = (old self).is_paused()
+  spec was_paused = (old self).is_heating_paused()
   claim if was_paused and not before.will_mature() {
     result == :abandoned and @model() == before.ended_as(:abandoned)
   } else {
@@ -210,7 +212,7 @@ pub fn Kiln.restore_power(edit self) -> Decision? {
   outage = try @outage.take()
   if not outage.interrupted_firing { return none }
   edit firing = @firing else return none
-  if firing.is_running() and forecast.of(firing, @chamber, @pieces).ending is not :matured {
+  if firing.is_heating() and forecast.of(firing, @chamber, @pieces).ending is not :matured {
     firing.abandon()
   }
 
@@ -247,8 +249,8 @@ pub fn Kiln.advance(edit self, minutes: Minutes) {
     )
   }
 
-  // Without power, or without a running firing, nothing gets hotter.
-  spec is_unheated = not (start.is_firing() and has_power)
+  // Without power, or once the heating has ended, nothing gets hotter.
+  spec is_unheated = not (start.is_heating() and has_power)
   claim if is_unheated { @chamber.is_no_hotter_than(start.chamber) }
 
   // A zone is at risk if it already was, or if one of these minutes cooled it too fast.
@@ -261,7 +263,7 @@ pub fn Kiln.advance(edit self, minutes: Minutes) {
   limit = clay.dry_limit(@pieces)
   for played in 0..minutes {
     invariant @model() == start.after(played, has_power)
-    invariant if is_unheated { not (@is_firing() and has_power) }
+    invariant if is_unheated { not (@is_heating() and has_power) }
 
     before = @chamber
     @pass_minute()
@@ -289,12 +291,12 @@ fn Kiln.pass_minute(edit self) {
     }
   }
 
-  // Without power, or without a running firing, nothing gets hotter.
-  claim if not ((old self).is_firing() and @has_power()) {
+  // Without power, or once the heating has ended, nothing gets hotter.
+  claim if not ((old self).is_heating() and @has_power()) {
     every zone in 0..3 { @chamber.temperatures[zone] <= before[zone] }
   }
 
-  if edit @firing is some(firing) and firing.is_running() {
+  if edit @firing is some(firing) and firing.is_heating() {
     if @outage is not none { return firing.coast(edit @chamber) }
 
     // Each zone climbs no faster than the program, which is within the limits wherever the zone is.
@@ -305,6 +307,8 @@ fn Kiln.pass_minute(edit self) {
     }
 
     firing.heat(edit @chamber)
+  } else if @has_power() and edit @firing is some(firing) and firing.is_cooling() {
+    _ = firing.cool(edit @chamber)
   } else {
     @chamber.pass_minute(elements_off)
   }

@@ -10,6 +10,12 @@ type Thickness = Int where 1 <= it <= 30
 type Peak = Int where 700 <= it <= 1300
 type Hold = Int where 0 <= it <= 90
 
+type Fall = Int where 30 <= it <= 330
+type Drop = Int where 1 <= it <= 220
+
+// A cooling segment, which ends `drop` degrees below the one before.
+data Descent { rate: Fall, drop: Drop, hold: Hold }
+
 data Load { thickness: Thickness, is_damp: Bool, peak: Peak, drying_hold: Hold, final_hold: Hold }
 
 // Each event is followed by its span of minutes.
@@ -28,34 +34,47 @@ fn Load.limit(self, celsius: Int) -> Int {
   if @is_damp and celsius < 120 { dry_limit / 4 } else { dry_limit }
 }
 
-// Fires the load as fast as its limits allow.
-fn Watcher.new(load: Load) -> Watcher {
+// Heats the load as fast as its limits allow, and cools it no faster than they do.
+fn Watcher.new(load: Load, descents: [Descent] = []) -> Watcher {
   var kiln = Kiln()
   kiln.add_piece(Piece {
     thickness: load.thickness,
     moisture: if load.is_damp { :damp } else { :dry },
   })
 
-  segments = [
+  var segments: List<(Int, Int, Int)> = [
     (load.limit(20), 120, load.drying_hold),
     (load.limit(120), load.peak - 60, 5),
     (40, load.peak, load.final_hold),
   ]
+  for Descent { rate, drop, hold } in descents {
+    celsius = segments[segments.size - 1].1 - drop
+    segments.push((if celsius < 650 { min(rate, load.limit(120)) } else { rate }, celsius, hold))
+  }
+
   _ = kiln.fire(program_of(segments))
   Watcher { load, kiln, plain: PlainKiln(segments) }
 }
 
 fn Watcher.firing(self) -> Firing { @kiln.firing else panic("the load is never taken out") }
 
+// The current segment, among all of them, and the minutes of its hold.
+fn Watcher.position(self) -> (Int, Int) {
+  firing = @firing()
+  cooling = firing.cooling else return (firing.index, firing.held)
+  (3 + cooling.index, cooling.held)
+}
+
 fn Watcher.pass_minute(edit self) {
   before = @kiln.chamber.temperatures
   earlier = @firing()
+  earlier_position = @position()
   @kiln.advance(1)
   later = @firing()
-  expect (later.index, later.held) >= (earlier.index, earlier.held)
+  expect @position() >= earlier_position
 
   @plain.pass_minute(@kiln.has_power())
-  expect (later.index, later.held) == (@plain.index, @plain.held)
+  expect @position() == (@plain.index, @plain.held) and @kiln.is_firing() != @plain.is_over
   expect later.ending?.name == @plain.outcome
 
   for zone, temperature in @kiln.chamber.temperatures {
@@ -72,12 +91,30 @@ fn Watcher.pass_minute(edit self) {
     // Clay that has begun to fuse is never reheated from below 573 degrees.
     if @plain.has_fused and before.any(it => it < 573 * 60) { expect temperature <= before[zone] }
 
-    if earlier.is_running() {
+    if not earlier.is_heating() { @judge_cooling(zone, before[zone], earlier) }
+
+    // In the cooling, it's left to the plain kiln to say which minutes do work.
+    if earlier.is_heating() or (earlier.is_cooling() and later.work[zone] > earlier.work[zone]) {
       @work[zone] += 1000.0 * (F64(2).pow(F64(temperature / 60 - 20) / 20.0) - 1.0)
     }
 
     // The controller's curve is rounded to whole units, which shows most near room temperature.
     expect (F64(later.work[zone]) - @work[zone]).abs() <= @work[zone] / 100.0
+  }
+}
+
+// Looks for harm to a zone in a minute after the heating.
+fn Watcher.judge_cooling(self, zone: Int, before: Int, earlier: Firing) {
+  later = @firing()
+  fall = before - @kiln.chamber.temperatures[zone]
+  expect fall >= 0 and later.ending == earlier.ending
+  expect later.work[zone] == earlier.work[zone] or later.work[zone] < 2 * @plain.needed
+
+  if earlier.is_cooling() and @kiln.has_power() and earlier.cooling is some(cooling) {
+    rate = @plain.segments[3 + cooling.index].0
+    is_too_weak = (before - 20 * 60) / 280 + 1 - 4 * @plain.strengths[zone] > rate
+    is_near_overfiring = before > 650 * 60 and F64(earlier.work[zone]) > 1.7 * F64(@plain.needed)
+    expect fall <= rate or is_too_weak or is_near_overfiring
   }
 }
 
@@ -103,8 +140,8 @@ fn Watcher.restore(edit self) {
   decision = @kiln.restore_power() else return
   expect (decision is :resumed or decision is :finished)
     == (@plain.outcome_with_power() == "matured")
-  expect (decision is :resumed) == @kiln.is_firing()
-  if decision is :abandoned and @plain.outcome is none { @plain.outcome = "abandoned" }
+  expect (decision is :resumed) == @kiln.is_heating()
+  if decision is :abandoned and @plain.outcome is none { @plain.end_heating("abandoned") }
 }
 
 // Few events end a cut, so this asks for one more decision, and leaves the night as it was.
@@ -153,6 +190,56 @@ test "no night harms the load or makes the controller lie" (
   watcher.finish()
 }
 
+// Most of these events come near the peak or in the cooling, which can outlast a night's events.
+test "no night harms a load that has cooling segments, or makes the controller lie" (
+  load: Load,
+  descents: [Descent; 3],
+  lead: Span,
+  events: [(Event, Span); 5],
+  is_stopped: Bool,
+) {
+  set_time_limit(120s)
+  var watcher = Watcher(load, descents)
+  for _ in 0..watcher.firing().ideal.minutes - lead { watcher.pass_minute() }
+  for (event, span) in events {
+    watcher.apply(event)
+    for _ in 0..span / 2 { watcher.pass_minute() }
+    watcher.try_a_cut()
+  }
+
+  if is_stopped and watcher.kiln.is_firing() {
+    watcher.kiln.stop()
+    watcher.plain.stop()
+  }
+
+  watcher.finish()
+}
+
+test "the heating goes just as if the program stopped at its hottest segment" (
+  load: Load,
+  descents: [Descent; 3],
+  events: [(Event, Span); 6],
+) {
+  set_time_limit(120s)
+  var cooled = Watcher(load, descents), uncooled = Watcher(load)
+  for (event, span) in events {
+    cooled.apply(event)
+    uncooled.apply(event)
+    for _ in 0..span {
+      if not uncooled.kiln.is_firing() { break }
+      cooled.pass_minute()
+      uncooled.pass_minute()
+    }
+
+    expect cooled.kiln.chamber == uncooled.kiln.chamber
+    expect cooled.firing().ideal == uncooled.firing().ideal
+    expect cooled.firing().work == uncooled.firing().work
+    expect cooled.firing().ending == uncooled.firing().ending
+    expect cooled.kiln.forecast()?.ending == uncooled.kiln.forecast()?.ending
+    expect cooled.kiln.forecast()?.final_hold == uncooled.kiln.forecast()?.final_hold
+  }
+}
+
 // Whether the thermometers show the segment's temperature, or none unless the firing has power.
 fn Watcher.is_at_temperature(self) -> Bool? {
   if not (@kiln.is_firing() and @kiln.has_power()) { return none }
@@ -190,10 +277,11 @@ test "whatever disturbs a hold, it's shown and counted only with power and at te
 // Downtime has no limit, so a wait can't cost more than the minutes in which something happens.
 test "after any night, a wait of ages ends at once and leaves the kiln as it settled" (
   load: Load,
+  descents: [Descent; 2]?,
   events: [(Span, Event); 3],
 ) {
   set_time_limit(120s)
-  var watcher = Watcher(load)
+  var watcher = if descents is some(drawn) { Watcher(load, drawn) } else { Watcher(load) }
   for (span, event) in events {
     for _ in 0..span { watcher.pass_minute() }
     watcher.apply(event)
@@ -211,6 +299,7 @@ test "after any night, a wait of ages ends at once and leaves the kiln as it set
 
   watcher.pass_minute()
   expect aged.chamber == watcher.kiln.chamber and aged.firing == watcher.kiln.firing
+  expect aged.at_risk == watcher.at_risk
 }
 
 test "a sound kiln matures its load after a half-hour cut at any point" {

@@ -4,6 +4,7 @@
 // Temperatures are in sixtieths of a degree. Each segment is a rate, a temperature and a hold.
 pub data PlainKiln {
   segments: List<(Int, Int, Int)>,
+  hottest_index: Int,
   needed: i128,
   temperatures: [Int; 3] = [20 * 60; 3],
   strengths: [Int; 3] = [100; 3],
@@ -13,6 +14,7 @@ pub data PlainKiln {
   minutes_stuck: Int = 0,
   has_fused: Bool = false,
   outcome: Text? = none,
+  is_over: Bool = false,
 }
 
 fn work_at(temperature: Int) -> i128 {
@@ -23,7 +25,8 @@ fn work_at(temperature: Int) -> i128 {
 
 pub fn PlainKiln.new(segments: [(Int, Int, Int)]) -> PlainKiln {
   var needed: i128 = 0, from = 20 * 60
-  for (rate, celsius, hold) in segments {
+  hottest_index = segments.find_max_by(segment => segment.1) else panic("there are segments")
+  for (rate, celsius, hold) in segments[..hottest_index + 1] {
     for minute in 1..=(celsius * 60 - from).ceil_div(rate) + hold {
       needed += work_at(min(from + minute * rate, celsius * 60))
     }
@@ -31,17 +34,30 @@ pub fn PlainKiln.new(segments: [(Int, Int, Int)]) -> PlainKiln {
     from = celsius * 60
   }
 
-  PlainKiln { segments, needed }
+  PlainKiln { segments, hottest_index, needed }
 }
 
 pub fn PlainKiln.pass_minute(edit self, has_power: Bool) {
-  if has_power and @outcome is none {
+  is_heating = @outcome is none
+  if has_power and is_heating {
     @follow_program()
+  } else if has_power and not @is_over {
+    @cool()
   } else {
     for zone in 0..3 { @temperatures[zone] -= @loss(zone) }
   }
 
-  if @outcome is none { @measure() }
+  if is_heating { @measure() }
+}
+
+pub fn PlainKiln.end_heating(edit self, outcome: Text) {
+  @outcome = outcome
+  @is_over = outcome == "stopped" or @hottest_index == @segments.size - 1
+  if not @is_over { (@index, @held) = (@hottest_index + 1, 0) }
+}
+
+pub fn PlainKiln.stop(edit self) {
+  if @outcome is none { @end_heating("stopped") } else { @is_over = true }
 }
 
 pub fn PlainKiln.outcome_with_power(self) -> Text {
@@ -64,7 +80,7 @@ fn PlainKiln.is_at(self, celsius: Int) -> Bool {
 
 fn PlainKiln.follow_program(edit self) {
   (_, celsius, hold) = @segments[@index]
-  is_final = @index == @segments.size - 1
+  is_final = @index == @hottest_index
   if @is_at(celsius) { @held += 1 }
 
   coldest = @coldest()
@@ -82,17 +98,42 @@ fn PlainKiln.follow_program(edit self) {
   if not is_final and @held >= hold and @is_at(celsius) { (@index, @held) = (@index + 1, 0) }
 }
 
+fn PlainKiln.cool(edit self) {
+  (rate, celsius, hold) = @segments[@index]
+  if @temperatures.all(it => (celsius - 15) * 60 <= it <= celsius * 60) { @held += 1 }
+
+  for zone in 0..3 {
+    now = @temperatures[zone]
+    allowed_fall = (now - celsius * 60).clamp(0, rate)
+    var boost = (@loss(zone) - allowed_fall).clamp(0, 4 * @strengths[zone])
+    slowed = now - @loss(zone) + boost
+    if boost > 0 and slowed > 650 * 60 {
+      if @work[zone] + work_at(slowed) < 2 * @needed {
+        @work[zone] += work_at(slowed)
+      } else {
+        boost = 0
+      }
+    }
+
+    @temperatures[zone] += boost - @loss(zone)
+  }
+
+  if @temperatures.any(it => it > celsius * 60) { return }
+  if @held < hold and @coldest() >= (celsius - 15) * 60 { return }
+  if @index == @segments.size - 1 { @is_over = true } else { (@index, @held) = (@index + 1, 0) }
+}
+
 fn PlainKiln.measure(edit self) {
   for zone in 0..3 { @work[zone] += work_at(@temperatures[zone]) }
   if @temperatures.any(it => it >= 800 * 60) { @has_fused = true }
 
   if @work.any(work => work >= 2 * @needed) {
-    @outcome = "overfired"
+    @end_heating("overfired")
   } else if @work.all(work => work >= @needed) {
-    @outcome = "matured"
+    @end_heating("matured")
   } else if @has_fused and @coldest() < 573 * 60 {
-    @outcome = "chilled"
+    @end_heating("chilled")
   } else if @minutes_stuck >= 12 * 60 {
-    @outcome = "stalled"
+    @end_heating("stalled")
   }
 }

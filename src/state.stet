@@ -74,12 +74,13 @@ spec fn is_played(before: Kiln, after: Kiln, has_power: Bool) -> Bool {
 
   progress = after.model().progress
   if progress == played.progress {
-    is_resumed = not has_power and after.has_power() and firing.is_running()
+    is_resumed = not has_power and after.has_power() and firing.is_heating()
     not is_resumed or after.model().will_mature()
   } else {
     played.is_firing()
-      and (progress == played.ended_as(:stopped).progress
+      and (progress == played.stopped().progress
         or (progress == played.ended_as(:abandoned).progress
+          and played.is_heating()
           and not has_power
           and not played.will_mature()))
   }

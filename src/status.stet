@@ -31,12 +31,13 @@ pub fn describe(kiln: Kiln, behind: Minutes) -> Text {
 }
 
 fn state_name(kiln: Kiln) -> Str {
-  // A running firing with power is holding exactly when it's at its segment's temperature.
-  spec is_heating = kiln.is_firing() and kiln.has_power()
+  // A kiln that's being heated is holding exactly when it's at its segment's temperature.
+  spec is_heating = kiln.is_heating() and kiln.has_power()
   spec is_at_temperature =
     kiln.firing is some(fired) and is_at(fired.program.heating[fired.index], kiln.chamber)
   claim (result == "holding") == (is_heating and is_at_temperature)
   claim (result == "ramping") == (is_heating and not is_at_temperature)
+  claim (result == "slow_cooling") == (kiln.model().is_cooling() and kiln.has_power())
 
   firing = kiln.firing else return "loading"
   if not firing.is_running() {
@@ -44,6 +45,7 @@ fn state_name(kiln: Kiln) -> Str {
   }
 
   if not kiln.has_power() { return "paused" }
+  if firing.is_cooling() { return "slow_cooling" }
   if firing.is_at_temperature(kiln.chamber) { "holding" } else { "ramping" }
 }
 
@@ -63,9 +65,15 @@ fn names(zones: [Zone]) -> Text { zones.map(zone => "{zone.name}").join(",") }
 fn firing_fields(firing: Firing) -> List<Text> {
   // These round down, so a zone that reads 100 has had all of its heat work.
   percentages = firing.work.map(work => "{work * 100 / firing.ideal.work}")
+  (index, held) = if firing.cooling is some(cooling) {
+    (firing.program.heating.size + cooling.index, cooling.held)
+  } else {
+    (firing.index, firing.held)
+  }
+
   [
-    "segment={firing.index + 1}/{firing.program.heating.size}",
-    "held={firing.held}",
+    "segment={index + 1}/{firing.program.segment_count()}",
+    "held={held}",
     "work={percentages.join(",")}",
   ]
 }
