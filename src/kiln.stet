@@ -13,9 +13,9 @@ import ./units { Minutes, degree }
 
 const max_pieces = 500
 
-data Outage { since: Minutes, interrupted_firing: Bool }
+data Outage { since: Minutes, interrupted_firing: Bool, interrupted_cooling: Bool = false }
 
-pub type Decision = resumed | finished | abandoned
+pub type Decision = resumed | finished | abandoned | cooling
 
 // A power cut that interrupted a firing, and what the controller decided when it was over.
 pub data Recovery { minutes: Minutes, decision: Decision }
@@ -45,6 +45,9 @@ pub type Kiln {
   claim if @outage is some(outage) and @firing is some(firing) and firing.is_running() {
     outage.interrupted_firing
   }
+
+  // A cut that began during the cooling leaves no heating to decide about.
+  claim if @outage is some(outage) and outage.interrupted_cooling { not @is_heating() }
 
   // Until the load is taken out, nothing replaces its firing or sets it back.
   claim every method except [open] {
@@ -83,6 +86,8 @@ pub fn Kiln.new() -> Kiln { Kiln {} }
 pub fn Kiln.is_firing(self) -> Bool { @firing is some(firing) and firing.is_running() }
 
 pub fn Kiln.is_heating(self) -> Bool { @firing is some(firing) and firing.is_heating() }
+
+pub fn Kiln.is_cooling(self) -> Bool { @firing is some(firing) and firing.is_cooling() }
 
 pub spec fn Kiln.model(self) -> Model { model.of(@firing, @chamber) }
 
@@ -179,11 +184,21 @@ pub fn Kiln.open(edit self) {
 
 pub fn Kiln.has_power(self) -> Bool { @outage is none }
 
+pub spec fn Kiln.is_cut_in_cooling(self) -> Bool {
+  @outage is some(cut) and cut.interrupted_cooling
+}
+
 pub fn Kiln.cut_power(edit self) {
   claim not @has_power() and @model() == (old self).model()
+  claim @is_cut_in_cooling()
+    == if (old self).has_power() { @model().is_cooling() } else { (old self).is_cut_in_cooling() }
 
   if @has_power() {
-    @outage = Outage { since: @minute, interrupted_firing: @is_firing() }
+    @outage = Outage {
+      since: @minute,
+      interrupted_firing: @is_firing(),
+      interrupted_cooling: @is_cooling(),
+    }
   }
 }
 
@@ -205,7 +220,8 @@ pub fn Kiln.restore_power(edit self) -> Decision? {
   claim (result is not none)
     == ((old self).outage is some(cut) and cut.interrupted_firing and @firing is not none)
   claim if result is some(decision) {
-    (decision is :finished) == (before.ending() == :matured)
+    (decision is :cooling) == (old self).is_cut_in_cooling()
+      and (decision is :finished) == (before.ending() == :matured and decision is not :cooling)
       and @last_recovery?.decision == decision
   }
 
@@ -218,6 +234,7 @@ pub fn Kiln.restore_power(edit self) -> Decision? {
 
   decision: Decision = match firing.ending {
     none => :resumed
+    some(_) if outage.interrupted_cooling => :cooling
     some(:matured) => :finished
     some(:overfired | :stalled | :chilled | :abandoned | :stopped) => :abandoned
   }

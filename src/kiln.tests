@@ -27,6 +27,7 @@ type Watcher {
   plain: PlainKiln,
   work: [F64; 3] = [0.0; 3],
   at_risk: [Bool; 3] = [false; 3],
+  is_cut_in_cooling: Bool = false,
 }
 
 fn Load.limit(self, celsius: Int) -> Int {
@@ -121,7 +122,7 @@ fn Watcher.judge_cooling(self, zone: Int, before: Int, earlier: Firing) {
 fn Watcher.apply(edit self, event: Event) {
   match event {
     :wait => {}
-    :cut => @kiln.cut_power()
+    :cut => @cut()
     :element(zone, strength) => {
       @kiln.set_strength(zone, strength)
       @plain.strengths[Int(zone)] = strength
@@ -135,9 +136,21 @@ fn Watcher.apply(edit self, event: Event) {
   }
 }
 
+fn Watcher.cut(edit self) {
+  if @kiln.has_power() {
+    @is_cut_in_cooling = @plain.outcome is not none and not @plain.is_over
+  }
+
+  @kiln.cut_power()
+}
+
 // A load is resumed exactly when heating it again would mature it.
 fn Watcher.restore(edit self) {
-  decision = @kiln.restore_power() else return
+  was_cut_in_cooling = replace(edit @is_cut_in_cooling, false)
+  answer = @kiln.restore_power()
+  expect (answer == :cooling) == was_cut_in_cooling
+  decision = answer else return
+  if decision is :cooling { return }
   expect (decision is :resumed or decision is :finished)
     == (@plain.outcome_with_power() == "matured")
   expect (decision is :resumed) == @kiln.is_heating()
@@ -147,7 +160,7 @@ fn Watcher.restore(edit self) {
 // Few events end a cut, so this asks for one more decision, and leaves the night as it was.
 fn Watcher.try_a_cut(self) {
   var tried = copy self
-  tried.kiln.cut_power()
+  tried.cut()
   tried.restore()
 }
 
