@@ -13,6 +13,7 @@ pub data Forecast {
   ends_in: Minutes,
   opens_in: Minutes,
   at_risk: AtRisk,
+  withholds: Bool,  // An element will stay off in the cooling to prevent overfiring.
 }
 
 // With the power on, the firing is held and ends, and the lid unlatches, just as this says, to the
@@ -43,6 +44,7 @@ spec fn is_latched_until(start: Model, minutes: Int) -> Bool {
 pub fn of(firing_now: Firing, chamber_now: Chamber, pieces: [Piece]) -> Forecast {
   spec start = model.of(firing_now, chamber_now)
   claim (result.ending is :matured) == start.will_mature()
+  claim result.withholds == start.will_withhold()
   claim result.comes_true_of(start, pieces)
 
   // Every firing ends and every kiln cools, so no request can hang the server here.
@@ -71,9 +73,10 @@ pub fn of(firing_now: Firing, chamber_now: Chamber, pieces: [Piece]) -> Forecast
   }
 
   proof ending_decides(start, ends_in)
+  var withholds = false
   while firing.is_cooling() {
     before = chamber
-    _ = firing.cool(edit chamber)
+    if firing.cool(edit chamber) { withholds = true }
     crack_risk.watch(edit at_risk, limit, before, chamber)
     ends_in += 1
   }
@@ -95,5 +98,6 @@ pub fn of(firing_now: Firing, chamber_now: Chamber, pieces: [Piece]) -> Forecast
     ends_in,
     opens_in,
     at_risk,
+    withholds,
   }
 }

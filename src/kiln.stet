@@ -130,14 +130,17 @@ pub fn Kiln.check_program(self, program: Program) -> Forecast {
   if program.find_too_fast(@pieces) is some(fault) { fail Refusal.too_fast(fault) }
   expected = forecast.of(Firing(program), @chamber, @pieces)
   if expected.ending is not :matured { fail Refusal.cannot_finish(expected.ending) }
+  if expected.withholds { fail Refusal.cannot_finish(:overfired) }
   expected
 }
 
 pub fn Kiln.fire(edit self, program: Program) -> Forecast {
-  // A waiting load is fired by just the programs that suit it and will mature it.
+  // A waiting load is fired by just the programs that suit it and will mature it, and whose
+  // cooling won't have to be given up to prevent overfiring.
   spec is_ready = old (@firing is none and @pieces.size > 0 and @has_power())
   spec start = model.of(Firing(program), old @chamber)
-  claim succeeds == (is_ready and program.suits(@pieces) and start.will_mature())
+  claim succeeds
+    == (is_ready and program.suits(@pieces) and start.will_mature() and not start.will_withhold())
   claim if succeeds {
     @model() == start and result.comes_true_of(start, @pieces)
   } else {

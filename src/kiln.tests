@@ -53,6 +53,12 @@ fn Watcher.new(load: Load, descents: [Descent] = []) -> Watcher {
     segments.push((if celsius < 650 { min(rate, load.limit(120)) } else { rate }, celsius, hold))
   }
 
+  // A program that would overfire the load as it cools is refused, so try it with less cooling.
+  while PlainKiln(segments).will_withhold() {
+    expect kiln.fire(program_of(segments)) fails :cannot_finish(:overfired)
+    _ = segments.remove(3)
+  }
+
   _ = kiln.fire(program_of(segments))
   Watcher { load, kiln, plain: PlainKiln(segments) }
 }

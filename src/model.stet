@@ -118,6 +118,11 @@ pub spec fn Model.will_mature(self) -> Bool {
   any wait: Wait { @after(wait.minutes, has_power: true).ending() == :matured }
 }
 
+// Given the same, an element will have to stay off in the cooling to prevent overfiring.
+pub spec fn Model.will_withhold(self) -> Bool {
+  any wait: Wait { @after(wait.minutes, has_power: true).withholds() }
+}
+
 spec fn Progress.heated(self, before: Chamber) -> Model {
   [top, middle, bottom] = before.temperatures
   setpoints: Temperatures = [

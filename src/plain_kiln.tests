@@ -15,6 +15,7 @@ pub data PlainKiln {
   has_fused: Bool = false,
   outcome: Text? = none,
   is_over: Bool = false,
+  has_withheld: Bool = false,
 }
 
 fn work_at(temperature: Int) -> i128 {
@@ -68,6 +69,12 @@ pub fn PlainKiln.outcome_with_power(self) -> Text {
   }
 }
 
+pub fn PlainKiln.will_withhold(self) -> Bool {
+  var continued = copy self
+  while not continued.is_over { continued.pass_minute(has_power: true) }
+  continued.has_withheld
+}
+
 fn PlainKiln.loss(self, zone: Int) -> Int {
   (@temperatures[zone] - 20 * 60).ceil_div([280, 320, 300][zone])
 }
@@ -112,6 +119,7 @@ fn PlainKiln.cool(edit self) {
         @work[zone] += work_at(slowed)
       } else {
         boost = 0
+        @has_withheld = true
       }
     }
 

@@ -8,7 +8,7 @@ pub type Refusal =
   | full   // The kiln has no room for another piece.
   | empty  // No piece has been entered, so there's no limit to check a program against.
   | too_fast(TooFast)
-  | cannot_finish(Ending)  // The firing would end in this way, and not mature.
+  | cannot_finish(Ending)  // The heating would end in this way, or the cooling would overfire.
   | in_use                 // A load has been fired, or is being fired, and is still in the kiln.
   | not_firing
   | no_power
