@@ -4,7 +4,8 @@ import ./protocol
 // As in the server, a refused command's edits are discarded.
 fn Kiln.send(edit self, line: Str) -> Text {
   var draft = copy self
-  reply = match protocol.parse(line) {
+  request = protocol.parse(line) catch refusal { return "ERR {refusal.words()}" }
+  reply = match request {
     :query(query) => answer(self, query, behind: 0) catch refusal { return "ERR {refusal.words()}" }
     :command(command) => run(edit draft, command) catch refusal { return "ERR {refusal.words()}" }
   }
@@ -347,4 +348,159 @@ test "a cut during the heating puts a thick load at risk" {
   kiln.send_all(["ADVANCE 1", "RESTORE"])
   expect kiln.at_risk == [true; 3]
   expect kiln.send("STATUS").ends_with(" crack_risk=top,middle,bottom last_cut=1 decision=resumed")
+}
+
+// ## Cooling
+
+const gentle = "{heat} 9999:1160:30 83:760:0 9999:650:0 75:300:0"
+
+fn kiln_cooling_at(minute: Int) -> Kiln {
+  var kiln = thick_kiln()
+  expect kiln.send("FIRE {gentle}") == "OK ends_at=1907 opens_at=2597"
+  kiln.send_all(["ADVANCE {minute}"])
+  kiln
+}
+
+test "cooling segments are checked for their order, their rate and overfiring" {
+  (cooling, expected) = each(
+    ("9999:650:0 75:380:0", "OK ends_at=1644 opens_at=2414 crack_risk=top"),
+    ("76:649:0", "ERR too_fast segment=3 limit=75"),
+    ("75:700:0 75:800:0", "ERR bad_arguments"),
+    ("75:1220:0", "ERR bad_arguments"),
+    ("9999:1210:120", "ERR cannot_finish outcome=overfired"),
+    ("9999:1210:120 76:649:0", "ERR too_fast segment=4 limit=75"),
+  )
+  var kiln = thick_kiln()
+  expect kiln.send("{each("CHECK", "FIRE")} {heat} {cooling}") == expected
+}
+
+test "heating that would stall is refused as that, even if the cooling would overfire" {
+  var kiln = thick_kiln()
+  kiln.send_all(["ELEMENT top 40"])
+  expect kiln.send("CHECK {heat} 9999:1210:120") == "ERR cannot_finish outcome=stalled"
+}
+
+test "a thick load is held and cooled slowly after it matures" {
+  var kiln = kiln_cooling_at(1_250)
+  expect kiln.send("STATUS")
+    == "OK minute=1250 state=slow_cooling power=on lid=latched pieces=1 "
+      + "zones=1160.0,1160.0,1160.0 elements=100,100,100 weak=none segment=3/6 held=13 "
+      + "work=104,103,103 outcome=matured final_hold=20/20 ends_at=1907 opens_at=2597"
+  kiln.send_all(["ADVANCE 700"])
+  expect kiln.show(["state", "zones", "segment", "work", "ends_at", "opens_at"])
+    == "state=cooling zones=259.8,264.4,262.3 segment=6/6 work=113,112,113 opens_at=2597"
+}
+
+test "a cooling hold that's missed in a cut is given up, and nothing is reheated" {
+  var kiln = kiln_cooling_at(1_250)
+  kiln.send_all(["CUT", "ADVANCE 20"])
+  expect kiln.show(["state", "zones", "segment", "held"])
+    == "state=paused zones=1081.2,1090.7,1086.3 segment=3/6 held=13"
+  expect kiln.send("RESTORE") == "OK decision=cooling"
+  kiln.send_all(["ADVANCE 1"])
+  expect kiln.show(["state", "zones", "segment", "held", "crack_risk"])
+    == "state=slow_cooling zones=1081.2,1090.7,1086.3 segment=4/6 held=0"
+  expect kiln.send("STATUS").ends_with(" ends_at=1861 opens_at=2551 last_cut=20 decision=cooling")
+}
+
+test "a risk that was only forecast goes away, and a stop in the cooling keeps the outcome" {
+  var kiln = kiln_cooling_at(1_650)
+  kiln.send_all(["ELEMENT bottom 5"])
+  expect kiln.show(["crack_risk"]) == "crack_risk=bottom"
+  kiln.send_all(["ELEMENT bottom 100"])
+  expect kiln.show(["crack_risk"]) == ""
+
+  expect kiln.send("STOP") == "OK"
+  expect kiln.show(["state", "segment", "outcome"]) == "state=cooling segment=6/6 outcome=matured"
+  expect kiln.send("STATUS")
+    .ends_with(" final_hold=20/20 opens_at=2571 crack_risk=top,middle,bottom")
+  expect kiln.send("STOP") == "ERR not_firing"
+}
+
+test "a risk that has been run is still named once its cause is mended" {
+  (minute, cause, mend, named) = each(
+    (1_650, "ELEMENT bottom 5", "ELEMENT bottom 100", "crack_risk=bottom"),
+    (500, "CUT", "RESTORE", "crack_risk=top,middle,bottom"),
+  )
+  var kiln = kiln_cooling_at(minute)
+  kiln.send_all([cause, "ADVANCE 1", mend])
+  expect kiln.show(["crack_risk"]) == named
+  kiln.send_all(["ADVANCE 1000000"])
+  expect kiln.show(["crack_risk"]) == named
+}
+
+test "an abandoned load is still cooled gently" {
+  var kiln = kiln_cooling_at(900)
+  kiln.send_all(["ELEMENT top 30", "CUT", "ADVANCE 5"])
+  expect kiln.send("RESTORE") == "OK decision=abandoned"
+  expect kiln.show([
+    "state", "segment", "outcome", "final_hold", "ends_at", "opens_at", "crack_risk",
+  ])
+    == "state=slow_cooling segment=3/6 outcome=abandoned final_hold=0/20 ends_at=1362 opens_at=2052"
+  kiln.send_all(["ADVANCE 300"])
+  expect kiln.show(["zones", "segment"]) == "zones=472.0,473.8,473.8 segment=6/6"
+}
+
+test "cooling stops short of overfiring" {
+  var kiln = thick_kiln()
+  kiln.send_all(["FIRE {heat} 75:300:0"])
+  var sound = copy kiln
+  kiln.send_all(["ELEMENT top 69"])
+  expect kiln.show(["ends_at", "opens_at"]) == "ends_at=2044 opens_at=2734"
+
+  // That forecast would have refused the program, but it's no reason to abandon the load.
+  var restarted = copy kiln
+  restarted.send_all(["CUT"])
+  expect restarted.send("RESTORE") == "OK decision=resumed"
+
+  kiln.send_all(["ADVANCE 3000"])
+  expect kiln.show(["state", "work", "outcome", "final_hold", "crack_risk"])
+    == "state=cooled work=133,199,199 outcome=matured final_hold=16/20"
+  sound.send_all(["ADVANCE 3000"])
+  expect sound.show(["work"]) == "work=145,145,145"
+}
+
+test "a usual glaze firing gains heat work as it's cooled slowly" {
+  var kiln = Kiln()
+  kiln.send_all(["PIECE 6 dry"])
+  expect kiln.send("FIRE 80:120:0 180:1100:0 60:1222:10 83:760:0") == "OK ends_at=868 opens_at=1867"
+  kiln.send_all(["ADVANCE 900"])
+  expect kiln.show(["state", "zones", "segment", "work", "outcome", "final_hold"])
+    == "state=cooling zones=679.7,689.3,684.8 segment=4/4 work=153,151,151 outcome=matured "
+      + "final_hold=11/10"
+}
+
+test "a cut that begins in the heating is decided by the heating, though the cooling begins in it" {
+  (cut_at, outcome, decision) = each((1_219, "matured", "finished"), (900, "chilled", "abandoned"))
+  var kiln = kiln_cooling_at(cut_at)
+  kiln.send_all(["CUT", "ADVANCE 200", "CUT"])
+  expect kiln.show(["state", "segment", "held", "outcome"])
+    == "state=paused segment=3/6 held=0 outcome={outcome}"
+  expect kiln.send("RESTORE") == "OK decision={decision}"
+  expect kiln.show(["state"]) == "state=slow_cooling"
+}
+
+test "a stop in the heating leaves out the cooling segments" {
+  var kiln = kiln_cooling_at(1_210)
+  kiln.send_all(["STOP", "ADVANCE 1"])
+  expect kiln.show(["state", "segment", "held", "outcome", "ends_at"])
+    == "state=cooling segment=2/6 held=10 outcome=stopped"
+}
+
+test "a cut that begins in the cooling is decided as that even after a stop" {
+  var kiln = kiln_cooling_at(1_250)
+  kiln.send_all(["CUT", "STOP"])
+  expect kiln.send("RESTORE") == "OK decision=cooling"
+  expect kiln.show(["state", "segment", "held"]) == "state=cooling segment=3/6 held=13"
+}
+
+test "the lid is latched through a cooling hold in a cool kiln, whose minutes are then kept" {
+  var kiln = thick_kiln()
+
+  // It climbs for 25 minutes, and the middle takes 12 to lose a degree.
+  expect kiln.send("FIRE 60:45:0 60:44:30") == "OK ends_at=67 opens_at=67"
+  kiln.send_all(["ADVANCE 66"])
+  expect kiln.send("OPEN") == "ERR latched"
+  kiln.send_all(["ADVANCE 100"])
+  expect kiln.show(["state", "segment", "held"]) == "state=cooled segment=2/2 held=30"
 }

@@ -1,11 +1,11 @@
 // Parses a line into a request. README.md describes the protocol.
 import ./chamber { Strength, Zone }
 import ./clay { Millimeters, Moisture, Piece }
-import ./program { Celsius, HoldMinutes, Program, Segment, HeatingSegments }
+import ./program { Celsius, HoldMinutes, Program, Segment }
 import ./refusal { Refusal }
 import ./units { Rate }
 
-// The longest program fires and cools in about 90 days.
+// The longest program fires and cools in about 140 days.
 type Wait = Int where 1 <= it <= 1_000_000
 
 pub type Request = command(Command) | query(Query)
@@ -76,7 +76,7 @@ fn parse_piece(arguments: [Str]) -> Piece? {
 fn parse_program(arguments: [Str]) -> Program? {
   var segments = List<Segment>()
   for argument in arguments { segments.push(try parse_segment(argument)) }
-  Program { heating: try HeatingSegments.of(segments) }
+  Program.from_segments(segments)
 }
 
 fn parse_segment(argument: Str) -> Segment? {

@@ -1,4 +1,4 @@
-import ./samples { glaze }
+import ./samples { glaze, program_of }
 
 test "a piece may have a limit of its own" {
   expect parse("PIECE 8 dry") == :command(:add_piece(Piece { thickness: 8, moisture: :dry }))
@@ -26,12 +26,16 @@ test "a segment has three numbers in range" {
   expect parse("CHECK {segment}") fails :bad_arguments
 }
 
-test "a program has to rise" {
-  expect parse("CHECK 60:600:0 60:{each(599, 600)}:0") fails :bad_arguments
+test "a program has to rise, and may then only fall" {
+  expect parse("CHECK 60:600:0 60:599:0")
+    == :query(:check(program_of([(60, 600, 0), (60, 599, 0)])))
+  rest = each("60:600:0", "60:500:0 60:500:0", "60:500:0 60:501:0", "60:500:0 60:700:0")
+  expect parse("CHECK 60:600:0 {rest}") fails :bad_arguments
 }
 
 test "a program has at most 32 segments" {
-  segments = List.filled_by(33, i => "60:{100 + i}:0")
+  hottest = each(0, 16, 31, 32)
+  segments = List.filled_by(33, i => "60:{200 - (i - hottest).abs()}:0")
   expect parse("CHECK {segments[..32].join(" ")}") is :query(_)
   expect parse("CHECK {segments.join(" ")}") fails :bad_arguments
 }
