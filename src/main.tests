@@ -239,6 +239,55 @@ test "the minutes before a shutdown aren't counted as downtime" {
   })
 }
 
+// ## Cooling
+
+const fire_gently = "FIRE 60:1100:0 60:1220:20 9999:1160:30 83:760:0 9999:650:0 75:300:0"
+
+fn fire_thick_load_for(minutes: Int) {
+  for request in ["PIECE 20 dry", fire_gently, "ADVANCE {minutes}"] {
+    expect send(request).starts_with("OK")
+  }
+}
+
+test "a cut where the clay is brittle is warned of, through a restart, until the load is out" {
+  with_server(() => {
+    fire_thick_load_for(1_650)
+    for request in ["CUT", "ADVANCE 10", "RESTORE"] { expect send(request).starts_with("OK") }
+    expect show(["zones", "outcome"]) == "zones=578.4,580.9,579.7 outcome=matured"
+    expect send("STATUS").ends_with(
+      " ends_at=1902 opens_at=2592 crack_risk=top,middle,bottom last_cut=10 decision=cooling"
+    )
+
+    expect send("ADVANCE 2000").starts_with("OK")
+    if each(true, false) { power_loss() } else { send_sigterm() }
+    start([])
+    expect show(["state", "crack_risk"], "later") == "state=cooled crack_risk=top,middle,bottom"
+    expect send("OPEN", "later") == "OK"
+    expect show(["state", "crack_risk"], "later") == "state=loading"
+  })
+}
+
+test "the cooling goes on after a restart, and the downtime can put the load at risk" {
+  (minute, warning) = each((1_300, ""), (1_650, " crack_risk=top,middle,bottom"))
+  with_server_at(1, () => {
+    fire_thick_load_for(minute)
+    power_loss()
+    wait(10m)
+    start([])
+    expect show(["state", "crack_risk", "last_cut", "decision"])
+      == "state=slow_cooling{warning} last_cut=10 decision=cooling"
+  })
+}
+
+test "of two callers who stop the cooling at once, one is refused, and the outcome is kept" {
+  with_server(() => {
+    fire_thick_load_for(1_250)
+    replies = simulate(only: [], () => tasks.map(["a", "b"], caller => send("STOP", caller)))
+    expect replies.sorted() == ["ERR not_firing", "OK"]
+    expect show(["state", "outcome"]) == "state=cooling outcome=matured"
+  })
+}
+
 // ## Starts that fail
 
 // Stops the server, and gives its port to one that has another kiln.
@@ -378,11 +427,18 @@ fn Kiln.restart(edit self) {
 
 test "whatever was confirmed is still true after any crash" (steps: [(Step, Crash); 8]) {
   set_time_limit(120s)
+  play_with_crashes(["PIECE 6 damp", fire_glaze, "ADVANCE 320"], steps)
+}
+
+test "the same goes for a thick load that's about to be cooled" (steps: [(Step, Crash); 8]) {
+  set_time_limit(120s)
+  play_with_crashes(["PIECE 20 dry", fire_gently, "ADVANCE 1210"], steps)
+}
+
+fn play_with_crashes(opening: [Str], steps: [(Step, Crash)]) {
   with_server(() => {
     var kiln = Kiln(), connection = 0
-    for line in ["PIECE 6 damp", fire_glaze, "ADVANCE 320"] {
-      expect send(line, "0") == kiln.reply_to(line)
-    }
+    for line in opening { expect send(line, "0") == kiln.reply_to(line) }
 
     for (step, crash) in steps {
       expect send(step.line, "{connection}") == kiln.reply_to(step.line)

@@ -35,13 +35,16 @@ fn crowd(port: net.Port, request: Str) -> Set<Text> {
   replies
 }
 
-// Fills the kiln, and fires the longest program that there can be.
-fn fire_largest(port: net.Port) {
+fn fill(port: net.Port) {
   for round in 0..5 {
     expected = List.filled_by(100, i => "OK pieces={round * 100 + i + 1} drying_limit=3 limit=15")
     if crowd(port, "PIECE 100 damp") != Set.of(expected) { panic("a piece was miscounted") }
   }
+}
 
+// Fills the kiln, and fires the longest heating that there can be.
+fn fire_largest(port: net.Port) {
+  fill(port)
   client = net.connect("127.0.0.1", port)
   expect_reply(client, "PIECE 100 damp", "ERR full")
   segments = List.filled_by(32, i => "1:{1269 + i}:1440")
@@ -56,6 +59,26 @@ fn finish_largest(port: net.Port) {
   expect_reply(client, "OPEN", "ERR latched")
   expect_reply(client, "ADVANCE 1000000", "OK")
   expect_reply(client, "STATUS", "work=100,100,100 outcome=matured final_hold=1440/1440")
+  expect_reply(client, "OPEN", "OK")
+}
+
+// Fills the kiln again, and fires a program that's as slow on the way down as on the way up.
+// Its ramps take 76,800 and 76,740 minutes, and its holds 46,080.
+fn cool_largest(port: net.Port) {
+  fill(port)
+  client = net.connect("127.0.0.1", port)
+  cooling = List.filled_by(31, i => "1:{51 - i}:1440")
+  expect_reply(
+    client,
+    "FIRE 1:1300:1440 {cooling.join(" ")}",
+    "OK ends_at=1321780 opens_at=1321780",
+  )
+  if crowd(port, "STATUS").size != 1 { panic("monitors saw different kilns") }
+  expect_reply(client, "ADVANCE 199619", "OK")
+  expect_reply(client, "STATUS", "state=slow_cooling")
+  expect_reply(client, "OPEN", "ERR latched")
+  expect_reply(client, "ADVANCE 1", "OK")
+  expect_reply(client, "STATUS", "segment=32/32 held=1440")
   expect_reply(client, "OPEN", "OK")
 }
 
@@ -80,6 +103,7 @@ fn main() {
 
   second = start_server(port, speed: 0)
   finish_largest(port)
+  cool_largest(port)
   stop(second)
 
   third = start_server(port, speed: 3_600)
