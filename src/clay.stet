@@ -44,4 +44,12 @@ pub fn limit_at(pieces: [Piece], temperature: Temperature) -> Rate? {
 }
 
 // The load's limit once it's dry, which is also how fast it may cool while it's brittle.
-pub fn dry_limit(pieces: [Piece]) -> Rate? { limit_at(pieces, dry_from) }
+pub fn dry_limit(pieces: [Piece]) -> Rate? {
+  claim (result is none) == pieces.is_empty()
+  claim if result is some(limit) {
+    (every piece in pieces { limit <= piece.limit_at(120 * degree) })
+      and any piece in pieces { limit == piece.limit_at(120 * degree) }
+  }
+
+  limit_at(pieces, dry_from)
+}

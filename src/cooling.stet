@@ -26,7 +26,7 @@ pub fn follows(later: Cooling?, earlier: Cooling?) -> Bool {
 }
 
 // What one element would do in a minute, and the heat work that its zone would gain by that.
-pub data Brake { setpoint: Temperature, work: Work }
+pub data Brake { setpoint: Temperature, work: Work, is_withheld: Bool = false }
 
 pub fn Brake.new(segment: Segment, chamber: Chamber, zone: Zone) -> Brake {
   temperature = chamber.temperatures[Int(zone)]

@@ -6,7 +6,7 @@ import ./cooling { Brake, Cooling }
 import ./heat_work { Ideal, Work }
 import ./model
 import ./program { Program, Segment }
-import ./units { Minutes, Temperature, degree, room }
+import ./units { Minutes, Temperature, degree, max_celsius, room }
 
 // No zone is heated to more than this above the coldest, so that a weak zone isn't left behind.
 const max_lead = 15 * degree
@@ -60,6 +60,9 @@ pub type Firing {
 
   // Only a minute with power uses up any of the program.
   claim every method except [heat] { @index == (old self).index and @held == (old self).held }
+  claim every method except [cool] {
+    @cooled().index == (old self).cooled().index and @cooled().held == (old self).cooled().held
+  }
 
 pub Firing is store.Row
 
@@ -85,10 +88,16 @@ pub fn Firing.follows(self, earlier: Firing) -> Bool {
     and (every zone in 0..3 { @work[zone] >= earlier.work[zone] })
     and (@index > earlier.index or (@index == earlier.index and @held >= earlier.held))
     and @peak >= earlier.peak
-    and (earlier.is_heating()
-      or (@ending, @index, @held) == (earlier.ending, earlier.index, earlier.held))
+    and (earlier.is_heating() or @keeps_result_of(earlier))
     and cooling.follows(@cooling, earlier.cooling)
     and (earlier.is_running() or self == earlier)
+}
+
+// What the heating came to stands, and no zone has since been brought to twice its heat work.
+fn Firing.keeps_result_of(self, earlier: Firing) -> Bool {
+  (@ending, @index, @held) == (earlier.ending, earlier.index, earlier.held) and every zone in 0..3 {
+    @work[zone] == earlier.work[zone] or @work[zone] / 2 < @ideal.work
+  }
 }
 
 pub fn Firing.is_heating(self) -> Bool { @ending is none }
@@ -96,6 +105,8 @@ pub fn Firing.is_heating(self) -> Bool { @ending is none }
 pub fn Firing.is_cooling(self) -> Bool { @cooling is some(cooling) and not cooling.is_over }
 
 pub fn Firing.is_running(self) -> Bool { @is_heating() or @is_cooling() }
+
+pub spec fn Firing.cooled(self) -> Cooling { @cooling else Cooling {} }
 
 // Either no zone has been to 800 degrees, or every zone is still at 573 or above.
 pub spec fn Firing.is_unchilled_in(self, chamber: Chamber) -> Bool {
@@ -205,23 +216,52 @@ pub fn Firing.cool(edit self, edit chamber: Chamber) -> Bool {
   claim model.of(self, chamber) == model.of(old self, old chamber).next(has_power: true)
   claim result == model.of(old self, old chamber).withholds()
 
-  edit cooling = @cooling else panic("the firing is cooling")
-  var setpoints = elements_off, has_withheld = false
-  for zone in Zone.all {
-    brake = Brake(@program.cooling[cooling.index], chamber, zone)
-    work = @work[Int(zone)] + brake.work
-    if brake.work > 0 and work / overfired_factor >= @ideal.work {
-      has_withheld = true
-    } else {
-      setpoints[Int(zone)] = brake.setpoint
-      @work[Int(zone)] = work
-    }
+  // Cooling never makes a zone hotter, brings it to twice its heat work or changes the outcome.
+  claim chamber.is_no_hotter_than(old chamber) and @ending == old @ending
+  claim every zone in 0..3 {
+    @work[zone] == old @work[zone] or @work[zone] < 2 * @ideal.work
   }
 
+  // No zone falls faster than the segment's rate, unless it would even at full power, or its
+  // element is off to prevent overfiring.
+  spec segment = old @program.cooling[@cooled().index]
+  claim every zone: Zone {
+    slowest = (old chamber).temperatures[Int(zone)] - segment.rate
+    chamber.temperatures[Int(zone)] >= slowest
+      or (old chamber).next_temperature(zone, max_celsius * degree) < slowest
+      or model.progress_of(old self).would_overfire(segment, old chamber, zone)
+  }
+
+  // Each minute brings the end nearer.
+  claim not @is_cooling()
+    or @cooled().index > (old self).cooled().index
+    or chamber.hottest() < (old chamber).hottest()
+    or (old self).cooled().held < @cooled().held < segment.hold
+
+  top = @brake(chamber, :top)
+  middle = @brake(chamber, :middle)
+  bottom = @brake(chamber, :bottom)
   before = chamber
-  chamber.pass_minute(setpoints)
-  cooling.count_minute(@program.cooling, before, chamber)
-  has_withheld
+  chamber.pass_minute([top.setpoint, middle.setpoint, bottom.setpoint])
+  @work = [@work[0] + top.work, @work[1] + middle.work, @work[2] + bottom.work]
+
+  edit progress = @cooling else panic("the firing is cooling")
+  progress.count_minute(@program.cooling, before, chamber)
+  top.is_withheld or middle.is_withheld or bottom.is_withheld
+}
+
+// An element slows its zone's fall, unless the heat work from that would overfire the zone.
+fn Firing.brake(self, chamber: Chamber, zone: Zone) -> Brake {
+  require @is_cooling()
+
+  spec segment = @program.cooling[@cooled().index]
+  claim result.is_withheld == model.progress_of(self).would_overfire(segment, chamber, zone)
+  claim result.setpoint == model.progress_of(self).cooling_setpoint(segment, chamber, zone)
+
+  progress = @cooling else panic("the firing is cooling")
+  brake = Brake(@program.cooling[progress.index], chamber, zone)
+  overfires = brake.work > 0 and (@work[Int(zone)] + brake.work) / overfired_factor >= @ideal.work
+  if overfires { Brake { setpoint: room, work: 0, is_withheld: true } } else { brake }
 }
 
 pub fn Firing.stop(edit self) {

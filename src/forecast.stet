@@ -4,7 +4,7 @@ import ./chamber { Chamber, Zone, elements_off }
 import ./clay { Piece }
 import ./crack_risk { AtRisk, no_risk }
 import ./firing { Ending, Firing }
-import ./model { Model, ending_decides }
+import ./model { Model, end_decides_withholding, ending_decides }
 import ./units { Minutes, degree, max_celsius }
 
 pub data Forecast {
@@ -58,7 +58,8 @@ pub fn of(firing_now: Firing, chamber_now: Chamber, pieces: [Piece]) -> Forecast
   var ends_in = 0
   while firing.is_heating() {
     invariant ends_in >= 0 and model.of(firing, chamber) == start.after(ends_in, true)
-    invariant is_firing_until(start, ends_in)
+    invariant is_firing_until(start, ends_in) and are_risked(at_risk, start, pieces, ends_in)
+    invariant not start.withholds_within(ends_in)
     decreases (
       if firing.is_heating() { 1 } else { 0 },
       max(12 * 60 - firing.minutes_stuck, 0),
@@ -72,18 +73,31 @@ pub fn of(firing_now: Firing, chamber_now: Chamber, pieces: [Piece]) -> Forecast
     ends_in += 1
   }
 
-  proof ending_decides(start, ends_in)
+  // In each minute of a cooling segment, the hottest zone falls or the hold is counted.
   var withholds = false
   while firing.is_cooling() {
+    invariant ends_in >= 0 and model.of(firing, chamber) == start.after(ends_in, true)
+    invariant is_firing_until(start, ends_in) and are_risked(at_risk, start, pieces, ends_in)
+    invariant not firing.is_heating() and withholds == start.withholds_within(ends_in)
+    decreases (
+      if firing.is_cooling() { 1 } else { 0 },
+      firing.program.cooling.size - firing.cooled().index,
+      chamber.hottest(),
+      max(24 * 60 - firing.cooled().held, 0),
+    )
+
     before = chamber
     if firing.cool(edit chamber) { withholds = true }
     crack_risk.watch(edit at_risk, limit, before, chamber)
     ends_in += 1
   }
 
+  proof ending_decides(start, ends_in)
+  proof end_decides_withholding(start, ends_in)
   var opens_in = ends_in
   while not chamber.is_cool() {
     invariant opens_in >= ends_in and model.of(firing, chamber) == start.after(opens_in, true)
+    invariant are_risked(at_risk, start, pieces, opens_in)
     decreases chamber.hottest()
 
     before = chamber

@@ -6,7 +6,7 @@ import ./clay { Piece }
 import ./crack_risk { AtRisk, no_risk }
 import ./firing { Firing }
 import ./forecast { Forecast }
-import ./model { Model, is_gentle, stays_gentle, stays_idle }
+import ./model { Model, is_gentle, is_risky, stays_gentle, stays_idle }
 import ./program { Program, suits_throughout }
 import ./refusal { Refusal }
 import ./units { Minutes, degree }
@@ -47,7 +47,9 @@ pub type Kiln {
   }
 
   // A cut that began during the cooling leaves no heating to decide about.
-  claim if @outage is some(outage) and outage.interrupted_cooling { not @is_heating() }
+  claim if @outage is some(outage) and outage.interrupted_cooling and @firing is some(firing) {
+    firing.ending is not none
+  }
 
   // Until the load is taken out, nothing replaces its firing or sets it back.
   claim every method except [open] {
@@ -283,6 +285,11 @@ pub fn Kiln.advance(edit self, minutes: Minutes) {
   limit = clay.dry_limit(@pieces)
   for played in 0..minutes {
     invariant @model() == start.after(played, has_power)
+    invariant every zone: Zone {
+      @at_risk[Int(zone)]
+        == (old @at_risk[Int(zone)] or start.risks(@pieces, zone, played, has_power))
+    }
+
     invariant if is_unheated { not (@is_heating() and has_power) }
 
     before = @chamber
@@ -292,7 +299,7 @@ pub fn Kiln.advance(edit self, minutes: Minutes) {
     // Nothing more can happen in a cold kiln that isn't being heated, even if a firing is waiting
     // for power. So a long wait costs no more than a firing.
     if not (@is_firing() and @has_power()) and @chamber.is_at_room_temperature() {
-      proof stays_idle(start, has_power, played + 1, minutes)
+      proof stays_idle(start, has_power, @pieces, played + 1, minutes)
       break
     }
   }
@@ -314,6 +321,13 @@ fn Kiln.pass_minute(edit self) {
   // Without power, or once the heating has ended, nothing gets hotter.
   claim if not ((old self).is_heating() and @has_power()) {
     every zone in 0..3 { @chamber.temperatures[zone] <= before[zone] }
+  }
+
+  // While the cooling segments have power, no zone with a sound element is put at risk.
+  claim every zone: Zone {
+    if (old self).is_cooling() and @has_power() and @chamber.strengths[Int(zone)] >= 80 {
+      not is_risky(@pieces, zone, old @chamber, @chamber)
+    }
   }
 
   if edit @firing is some(firing) and firing.is_heating() {

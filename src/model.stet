@@ -123,6 +123,10 @@ pub spec fn Model.will_withhold(self) -> Bool {
   any wait: Wait { @after(wait.minutes, has_power: true).withholds() }
 }
 
+pub spec fn Model.withholds_within(self, minutes: Int) -> Bool {
+  any minute in 0..minutes { @after(minute, has_power: true).withholds() }
+}
+
 spec fn Progress.heated(self, before: Chamber) -> Model {
   [top, middle, bottom] = before.temperatures
   setpoints: Temperatures = [
@@ -194,11 +198,9 @@ spec fn Progress.cooled(self, cooling: CoolingProgress, before: Chamber) -> Mode
     @cooling_setpoint(segment, before, :middle),
     @cooling_setpoint(segment, before, :bottom),
   ])
-  work: [Int; 3] = [
-    @work[0] + cooling_work(before, after, :top),
-    @work[1] + cooling_work(before, after, :middle),
-    @work[2] + cooling_work(before, after, :bottom),
-  ]
+  top = @work[0] + cooling_work(before, after, :top)
+  middle = @work[1] + cooling_work(before, after, :middle)
+  bottom = @work[2] + cooling_work(before, after, :bottom)
 
   target = segment.celsius * degree
   counts = highest(before) <= target and lowest(before) >= target - 15 * degree
@@ -210,7 +212,10 @@ spec fn Progress.cooled(self, cooling: CoolingProgress, before: Chamber) -> Mode
     CoolingProgress { index: cooling.index, held, is_over: ends }
   }
 
-  Model { progress: Progress { ..self, work, cooling: later }, chamber: after }
+  Model {
+    progress: Progress { ..self, work: [top, middle, bottom], cooling: later },
+    chamber: after,
+  }
 }
 
 // A zone falls no faster than the segment's rate, nor below its temperature. One that's already
@@ -234,7 +239,7 @@ pub spec fn Progress.would_overfire(self, segment: Segment, before: Chamber, zon
   gain > 0 and @work[Int(zone)] + gain >= 2 * @needed
 }
 
-spec fn Progress.cooling_setpoint(
+pub spec fn Progress.cooling_setpoint(
   self,
   segment: Segment,
   before: Chamber,
@@ -320,17 +325,19 @@ pub proof fn stays_gentle(start: Model, has_power: Bool, pieces: [Piece], minute
 }
 
 proof fn stays_ended(start: Model, from: Int, until: Int) {
-  require from <= until, not start.after(from, true).is_firing()
+  require from <= until, not start.after(from, true).is_heating()
   decreases until - from
 
-  claim start.after(until, true).progress == start.after(from, true).progress
+  claim not start.after(until, true).is_heating()
+  claim start.after(until, true).ending() == start.after(from, true).ending()
+  claim if not start.after(from, true).is_firing() { not start.after(until, true).is_firing() }
 
   if from < until { stays_ended(start, from, until - 1) }
 }
 
-// A firing ends only once, so any ending that it reaches says whether it will mature.
+// The heating ends only once, so any ending that it reaches says whether it will mature.
 pub proof fn ending_decides(start: Model, minutes: Int) {
-  require not start.after(minutes, true).is_firing()
+  require not start.after(minutes, true).is_heating()
 
   claim start.will_mature() == (start.after(minutes, true).ending() == :matured)
 
@@ -347,15 +354,38 @@ pub proof fn ending_decides(start: Model, minutes: Int) {
   }
 }
 
+// No element is kept off after the firing has ended.
+pub proof fn end_decides_withholding(start: Model, minutes: Int) {
+  require minutes >= 0, not start.after(minutes, true).is_firing()
+
+  claim start.will_withhold() == start.withholds_within(minutes)
+
+  prove every wait: Wait {
+    if start.after(wait.minutes, true).withholds() { start.withholds_within(minutes) }
+  } by {
+    if wait.minutes >= minutes { stays_ended(start, minutes, wait.minutes) }
+    prove start.after(wait.minutes, true) == start.after(max(wait.minutes, 0), true)
+  }
+
+  prove every minute in 0..minutes {
+    if start.after(minute, true).withholds() { start.will_withhold() }
+  } by {
+    prove start.after(Wait { minutes: minute }.minutes, true) == start.after(minute, true)
+  }
+}
+
 // Once a minute has left the kiln cold and unheated, nothing more happens in it.
-pub proof fn stays_idle(start: Model, has_power: Bool, from: Int, until: Int) {
+pub proof fn stays_idle(start: Model, has_power: Bool, pieces: [Piece], from: Int, until: Int) {
   require 1 <= from <= until
   require not (start.after(from, has_power).is_firing() and has_power)
   require start.after(from, has_power).chamber.is_at_room_temperature()
 
   claim start.after(until, has_power) == start.after(from, has_power)
+  claim every zone: Zone {
+    start.risks(pieces, zone, until, has_power) == start.risks(pieces, zone, from, has_power)
+  }
 
-  if from < until { stays_idle(start, has_power, from, until - 1) }
+  if from < until { stays_idle(start, has_power, pieces, from, until - 1) }
 }
 
 spec fn driven(chamber: Chamber, setpoints: Temperatures) -> Chamber {

@@ -97,6 +97,10 @@ pub fn Program.find_too_fast(self, pieces: [Piece]) -> TooFast? {
   }
 
   for index, segment in @heating {
+    invariant every done in 0..index {
+      pieces.all(piece => @heating[done].rate <= piece.limit_at(@start_of(done)))
+    }
+
     if clay.limit_at(pieces, @start_of(index)) is some(limit) and segment.rate > limit {
       return TooFast { index, limit }
     }
