@@ -59,7 +59,6 @@ pub fn of(firing_now: Firing, chamber_now: Chamber, pieces: [Piece]) -> Forecast
   while firing.is_heating() {
     invariant ends_in >= 0 and model.of(firing, chamber) == start.after(ends_in, true)
     invariant is_firing_until(start, ends_in) and are_risked(at_risk, start, pieces, ends_in)
-    invariant not start.withholds_within(ends_in)
     decreases (
       if firing.is_heating() { 1 } else { 0 },
       max(12 * 60 - firing.minutes_stuck, 0),

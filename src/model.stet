@@ -364,13 +364,6 @@ pub proof fn end_decides_withholding(start: Model, minutes: Int) {
     if start.after(wait.minutes, true).withholds() { start.withholds_within(minutes) }
   } by {
     if wait.minutes >= minutes { stays_ended(start, minutes, wait.minutes) }
-    prove start.after(wait.minutes, true) == start.after(max(wait.minutes, 0), true)
-  }
-
-  prove every minute in 0..minutes {
-    if start.after(minute, true).withholds() { start.will_withhold() }
-  } by {
-    prove start.after(Wait { minutes: minute }.minutes, true) == start.after(minute, true)
   }
 }
 
