@@ -1,5 +1,5 @@
 # Art Room Pottery Kiln
-A TCP server that plays a three-zone pottery kiln and its controller, so that a remote monitor can be tried without risking anyone's work. The controller ends a firing on heat work, the combined effect of time and temperature, and decides after a power cut whether the load can still be finished. It drives no real kiln.
+A TCP server that plays a three-zone pottery kiln and its controller, so that a remote monitor can be tried without risking anyone's work. The controller ends the heating on heat work, the combined effect of time and temperature, and decides after a power cut whether the load can still be finished. It can cool the load slowly, and warns if that may crack. It drives no real kiln.
 
     stet build
     tmp/main --listen 127.0.0.1:7391 --speed 0
@@ -39,18 +39,27 @@ Connect with `nc 127.0.0.1 7391`, and type the lines marked `>`.
     > OPEN
     OK
 
+A thick piece may crack unless its program cools it too. This is on a fresh kiln.
+
+    > PIECE 20 dry
+    OK pieces=1 drying_limit=75 limit=75
+    > CHECK 60:1100:0 60:1220:20
+    OK ends_at=1220 opens_at=2373 crack_risk=top,middle,bottom
+    > FIRE 60:1100:0 60:1220:20 9999:1160:30 83:760:0 9999:650:0 75:300:0
+    OK ends_at=1907 opens_at=2597
+
 ## The protocol
 Each request and each reply is one line. Temperatures are in °C, rates in °C an hour, and times in minutes on the kiln's clock.
 
 | Request | What it does |
 |-|-|
 | `PIECE mm dry\|damp [rate]` | Adds a piece of 1 to 100 mm, up to 500 of them. Its limit is 1500 / mm, at most 300, and a quarter of that below 120 °C if it's damp. `rate` can lower it. The reply has the load's limits below and from 120 °C |
-| `FIRE rate:celsius:hold …` | Starts a program of up to 32 segments. Each is a ramp and a hold of up to 1440 minutes, and ends hotter than the last, at 21 to 1300 °C |
+| `FIRE rate:celsius:hold …` | Starts a program of up to 32 segments. Each is a ramp that ends at 21 to 1300 °C, and a hold of up to 1440 minutes. Each ends hotter than the last, up to the hottest, and any after that are cooling segments, which each end cooler. One of those that ends below 650 °C can't be faster than the load's `limit` |
 | `CHECK rate:celsius:hold …` | Checks and forecasts a program without starting it |
 | `STATUS` | Describes the kiln |
-| `STOP` | Ends the firing, which can't then be resumed |
+| `STOP` | Turns the elements off and ends the firing, which can't then be resumed. In a cooling segment it keeps the outcome |
 | `OPEN` | Opens the lid and takes every piece out. It's latched during a firing, and while any zone is above 50 °C |
-| `CUT`, `RESTORE` | Turn the power off and on. If that interrupted a firing, the decision is `resumed`, `finished` or `abandoned` |
+| `CUT`, `RESTORE` | Turn the power off and on. If the cut began in the heating, the decision is `resumed`, `finished` or `abandoned`, and if it began in a cooling segment, it's `cooling`. None of those skips the cooling segments |
 | `ELEMENT top\|middle\|bottom percent` | Sets an element's strength. Below 80 it's reported as weak |
 | `ADVANCE minutes` | Moves the clock on, by up to 1,000,000 |
 
@@ -58,12 +67,13 @@ In a status, lists go top, middle, bottom, and the fields from `segment` to `dec
 
 | Field | Meaning |
 |-|-|
-| `state` | `loading`, `ramping`, `holding`, `paused` (by a power cut), `cooling` or `cooled`. A running firing with power is `holding` when one zone is at the segment's temperature and the others are within 15 °C, and otherwise `ramping`, as it is while it reheats |
-| `segment`, `held` | The current segment, and the minutes of its hold so far. Only a minute that has power and begins at temperature counts |
-| `work` | Each zone's heat work, as a percentage of what the program gives in a perfect kiln |
-| `outcome` | How the firing ended or is expected to: `matured`, `overfired`, `stalled`, `chilled`, `abandoned` or `stopped` (see NOTES.md) |
-| `final_hold` | What `held` is expected to be when the heating ends, or 0 if that's before the last segment, and the minutes that were programmed |
-| `ends_at`, `opens_at` | When the heating is expected to end, if it hasn't, and when the lid should unlatch |
+| `state` | `loading`, `ramping`, `holding`, `slow_cooling` (in a cooling segment), `paused` (by a power cut), or after the firing `cooling` or `cooled`. A kiln that's being heated is `holding` when one zone is at the segment's temperature and the others are within 15 °C, and otherwise `ramping`, as it is while it reheats |
+| `segment`, `held` | The current segment among all of them, and the minutes of its hold so far. Only a minute that has power and begins at temperature counts |
+| `work` | Each zone's heat work, as a percentage of what the program's heating gives in a perfect kiln. Slow cooling above 650 °C adds to it |
+| `outcome` | How the heating ended or is expected to: `matured`, `overfired`, `stalled`, `chilled`, `abandoned` or `stopped` (see NOTES.md) |
+| `final_hold` | The minutes of the hottest segment's hold when the heating ends, as expected or as they were, or 0 if that's before that segment, and the minutes that were programmed |
+| `ends_at`, `opens_at` | When the firing is expected to end, with its cooling segments, if it hasn't, and when the lid should unlatch |
+| `crack_risk` | The zones that have fallen faster than the load's `limit` between 650 and 200 °C, or are forecast to. It's left out if there are none. `FIRE` and `CHECK` give it too, and it refuses nothing |
 | `last_cut`, `decision` | The length of the last cut that interrupted this firing, if any, and what was decided |
 | `behind` | A warning that the status is out of date, with or without a firing. It comes last, from a failed save of the minutes that are due until they're saved. It's the whole kiln minutes that are due by the real clock and that the status doesn't include, and is left out if that's 0. Every other field describes the last saved minute |
 
@@ -71,18 +81,20 @@ A refusal changes nothing, and is `ERR` with one of `bad_arguments`, `full`, `em
 
 ## What's proved
 These hold for the simulated kiln, for every load, program and order of events.
-- **Programs.** A load is never fired by a program that's too fast for one of its pieces, and no other program is called too fast. With power, a waiting load is fired by every program that suits it and will mature it, and by no other.
+- **Programs.** A load is never fired by a program that heats too fast for one of its pieces, or has a cooling segment that ends below 650 °C and is too fast for one. No other program is called too fast. With power, a waiting load is fired by every program that suits it, will mature it and won't need an element kept off to prevent overfiring, and by no other.
 - **Heating.** In no minute does a zone rise by more than any piece's limit, even while it recovers from a cut. Advancing the clock plays each of its minutes exactly once, and nothing else changes a temperature.
-- **Holds.** A minute of a firing counts once toward the current hold if it has power and begins at that hold's temperature, and otherwise not at all. The program moves to the next segment only when all of the hold has been served. A running firing with power is called `holding` when it's at that temperature, and otherwise `ramping`, and no other kiln is called either.
+- **Holds.** A minute of the heating counts once toward the current hold if it has power and begins at that hold's temperature, and otherwise not at all. The program moves to the next heating segment only when all of the hold has been served. A kiln that's being heated is called `holding` when it's at that temperature, and otherwise `ramping`, and no other kiln is called either.
+- **Cooling.** The cooling segments begin as soon as the heating ends, unless it was stopped, and their holds and heat work follow the rules in NOTES.md. In one with power, no zone falls faster than its rate, unless its element is too weak or is off to prevent overfiring, and no zone is put at risk unless its element is weak. Cooling never makes a zone hotter, brings it to twice its heat work or changes an outcome.
+- **The warning.** A zone is recorded as at risk exactly when a minute has cooled it too fast, and stays so until the load is taken out. The zones to be named are those and the ones that are forecast. Putting their names in a reply is only tested.
 - **Power cuts.** Until the load is taken out, its heat work never falls, its program never goes back a segment or a minute of a hold, and a firing that has ended never restarts. A minute without power uses up none of the program.
-- **The decision.** When the power returns, a firing is resumed exactly when going on would mature it, if the power stays on and the elements stay as they are. The same goes for a restart. A running firing has never been chilled: once a zone has been to 800 °C, it ends in the minute that any zone falls below 573 °C.
-- **The end.** Every firing that has power comes to an end. A load is called matured only if every zone's heat work has reached the target and none has reached twice that. Once a firing has ended, nothing gets hotter.
+- **The decision.** When the power returns, the heating is resumed exactly when going on would mature it, if the power stays on and the elements stay as they are. The same goes for a restart. The decision is `cooling` exactly when the cut began in a cooling segment. A load that's being heated has never been chilled: once a zone has been to 800 °C, the heating ends in the minute that any zone falls below 573 °C.
+- **The end.** Every firing that has power comes to an end. A load is called matured only if every zone's heat work has reached the target and none has reached twice that. Once the heating has ended, nothing gets hotter.
 - **The lid.** It opens exactly when no firing is running and every zone is at 50 °C or below.
-- **Forecasts.** If the power stays on and the elements stay as they are, the outcome, the final hold, the end of the heating and the opening time come true to the minute.
-- **Saves.** No command, tick of the clock or restart can save a firing that's been set back, drop or swap a piece without unloading the kiln, unload a latched kiln or set the clock back. The temperatures and the progress that it saves are just what the minutes on the clock have made of them. All but that last rule are also checked on every save.
+- **Forecasts.** If the power stays on and the elements stay as they are, the outcome, the final hold, the end of the firing and the opening time come true to the minute, and just the zones that were forecast are put at risk before then.
+- **Saves.** No command, tick of the clock or restart can save a firing that's been set back, drop or swap a piece or forget a risk without unloading the kiln, unload a latched kiln or set the clock back. The temperatures and the progress that it saves are just what the minutes on the clock have made of them. All but that last rule are also checked on every save.
 
 Each minute of a firing is proved to follow the rules in src/model.stet, which are written separately from the controller, and "would mature" means by those rules. So the proofs can't tell whether the rules suit real clay (see NOTES.md). They also take three things as given, which are only tested: the kiln's physics, the heat work of a minute at each temperature, and a program's target. Generated nights compare those with a plain kiln that shares no code with the real one.
 
-The rest is only tested too: the reported length of a cut, setting elements and reporting weak ones, reading each request and doing what it names, writing replies, and that whatever was confirmed or shown survives crashes and a failing disk.
+The rest is only tested too: that cooling segments make no difference to the heating, the segment and the hold that a status gives for them, the reported length of a cut, setting elements and reporting weak ones, reading each request and doing what it names, writing replies, and that whatever was confirmed or shown survives crashes and a failing disk.
 
 Counting the minutes that are due by the real clock is proved. It's only tested that the server then plays them, that it does so before each command, that the ones it plays as a power cut are just its downtime, and that a status gives them as `behind` from a failed save until they're saved, and at no other time.
