@@ -1,8 +1,8 @@
 # Notes
 
 ## Open questions
-- **What should `RESTORE` say if the cooling was stopped during the cut?** Here it's `decision=cooling`, as for any cut that begins during the cooling segments, though they don't go on. It could be `finished` or `abandoned`, by the outcome.
-- **Should a load that an older version fired be warned of falls that nobody recorded?** Here it's watched from the last minute that the older version saved, so one that had already cooled has no `crack_risk`. The saved kiln doesn't say how fast each zone fell, so an earlier warning would be a guess.
+- **What should happen when a correction shows that the heating is too fast for the piece?** The ticket says that `CORRECT` works during a firing and that the program carries on, but then rule 2 would be broken. Here the rule wins, and just those corrections are refused as `too_fast`. The firing goes on with the old details, so the real piece is still in danger until someone sends `STOP`. The kiln could instead take the correction and slow down, or stop by itself.
+- **Should a correction be refused if only a cooling segment is too fast for it?** Here it's accepted, and `crack_risk` gives the warning. Rule 1 is taken to be about `FIRE` and `CHECK`, and a refusal would only hide the risk.
 
 ## Rules that must always hold
 1. A program that would heat any piece faster than its limit is refused, and so is one with a cooling segment that's faster than the load's `limit` and ends below 650 °C.
@@ -18,11 +18,14 @@
 11. A zone that has been at risk of cracking is named in every status until the load is taken out.
 12. In a cooling segment with power, no zone falls faster than its rate, unless its element is too weak or is off to prevent overfiring.
 13. Cooling never makes a zone hotter, brings it to twice its heat work, or changes an outcome.
+14. A correction changes only the piece that it names, and never the number of pieces. Once confirmed, it's still there after a crash.
 
 ## Other rules
 - There's one kiln, which all callers share, in a room at 20 °C.
 - There's no sign-in. Anyone who can connect may send any command, even a `STOP` that can't be undone.
 - A piece's limit is worked out from its thickness and dampness, and a caller may state one too. The lower applies.
+- Until the heating ends, even during a cut, a correction is refused as `too_fast` if a heating segment that the kiln could still climb through is too fast for the piece. That includes the finished ones, since a cut or a weak element can send a zone back through them. Once a zone has been to 800 °C, it leaves out all that's below 573 °C, from where nothing is reheated.
+- A correction is never refused before `FIRE` or once the heating has ended. It doesn't change the program, and the minutes before it are judged by the old details.
 - The limits, the heat work curve and the kiln's power and losses stand as they are, though they weren't measured.
 - Heat work comes twice as fast for every 20 °C. It's counted from `FIRE` until the heating ends, through any power cut. After that, a zone gains it only for a minute in which its element slows its fall and leaves it above 650 °C.
 - The heating goes just as if the program stopped at its hottest segment. It ends as `matured` once every zone has the program's heat work, even if that's before the final hold. An uneven load is `matured` until a zone has twice that, and `work` shows the spread.
@@ -33,8 +36,9 @@
 - In a cooling segment, each element keeps its zone from falling faster than the rate or below the segment's temperature, as far as it can. A zone that's already below is kept where it is, and the zones don't wait for each other.
 - A minute counts toward a cooling hold if it has power and begins with every zone at that temperature or up to 15 °C below. After a minute with power, the segment ends if no zone is above its temperature, and either the hold is served or a zone is more than 15 °C below. At most one segment ends in a minute.
 - An element stays off for any minute of cooling whose heat work would leave its zone with twice the target or more. So an overfired zone falls freely to 650 °C. `FIRE` is refused as `overfired` if it's forecast to need that, but it's no reason to abandon a load after a cut.
-- A cut that begins during the cooling segments is decided as `cooling`, and they go on. One that begins during the heating is decided by the heating alone. `STOP` during them keeps the outcome.
+- A cut that begins during the cooling segments is decided as `cooling`, even if they're stopped during it, and `state` says whether they go on. One that begins during the heating is decided by the heating alone. `STOP` during them keeps the outcome.
 - A zone is at risk of cracking if, between `FIRE` and `OPEN`, it falls faster than the load's `limit` in a minute that it begins above 200 °C and at or below 650 °C, whatever the cause. That refuses nothing. Cooling goes by `limit` at every temperature, and never by `drying_limit`.
+- A load that an older version fired is watched for that risk only from the last minute that it saved.
 - A firing that has ended can't be resumed. Once the load is taken out, firing it again starts from no heat work, since that's a new firing.
 - A ramp that starts below 120 °C has the drying limit for its whole length, so a damp load needs a segment that ends at 120 °C or above before it can speed up.
 - No zone is heated to more than 15 °C above the coldest, so a weak element slows the whole kiln.
