@@ -9,9 +9,11 @@ pub fn run(edit kiln: Kiln, command: Command) -> Text {
   match command {
     :add_piece(piece) => {
       kiln.add_piece(piece)
-      drying_limit = clay.limit_at(kiln.pieces, room) else panic("a piece was just added")
-      limit = clay.dry_limit(kiln.pieces) else panic("a piece was just added")
-      "OK pieces={kiln.pieces.size} drying_limit={drying_limit} limit={limit}"
+      "OK {describe_load(kiln)}"
+    }
+    :correct_piece(number, piece) => {
+      kiln.correct_piece(number, piece)
+      "OK {describe_load(kiln)}"
     }
     :fire(program) => {
       expected = kiln.fire(program)
@@ -42,6 +44,12 @@ pub fn run(edit kiln: Kiln, command: Command) -> Text {
       "OK minute={kiln.minute}"
     }
   }
+}
+
+fn describe_load(kiln: Kiln) -> Text {
+  drying_limit = clay.limit_at(kiln.pieces, room) else panic("a piece was just entered")
+  limit = clay.dry_limit(kiln.pieces) else panic("a piece was just entered")
+  "pieces={kiln.pieces.size} drying_limit={drying_limit} limit={limit}"
 }
 
 pub fn answer(kiln: Kiln, query: Query, behind: Minutes) -> Text {

@@ -504,3 +504,36 @@ test "the lid is latched through a cooling hold in a cool kiln, whose minutes ar
   kiln.send_all(["ADVANCE 100"])
   expect kiln.show(["state", "segment", "held"]) == "state=cooled segment=2/2 held=30"
 }
+
+// ## Corrections
+
+test "a piece that was entered wrongly is corrected, and programs are checked against that" {
+  var kiln = Kiln()
+  kiln.send_all(["PIECE 6 dry", "PIECE 60 dry", "PIECE 10 dry"])
+  expect kiln.send("CHECK 100:1000:10") == "ERR too_fast segment=1 limit=25"
+  expect kiln.send("CORRECT 2 6 dry") == "OK pieces=3 drying_limit=150 limit=150"
+  expect kiln.send("CHECK 100:1000:10") == "OK ends_at=598 opens_at=1686"
+  expect kiln.send("CORRECT 1 6 damp") == "OK pieces=3 drying_limit=62 limit=150"
+}
+
+test "a correction replaces all of a piece's details, and can be sent again" {
+  var kiln = Kiln()
+  kiln.send_all(["PIECE 6 dry 40"])
+  expect kiln.send("CORRECT 1 6 dry") == "OK pieces=1 drying_limit=250 limit=250"
+  for _ in 0..2 {
+    expect kiln.send("CORRECT 1 6 damp 100") == "OK pieces=1 drying_limit=62 limit=100"
+  }
+}
+
+test "a correction needs the right form, and then a piece that has its number" {
+  var kiln = Kiln()
+  expect kiln.send("CORRECT 1 6 dry") == "ERR no_piece"
+  kiln.send_all(["PIECE 6 dry"])
+  for number in [2, 500] { expect kiln.send("CORRECT {number} 6 dry") == "ERR no_piece" }
+  for arguments in ["0 6 dry", "501 6 dry", "2 101 dry", "1 6", "1 6 dry 0"] {
+    expect kiln.send("CORRECT {arguments}") == "ERR bad_arguments"
+  }
+
+  kiln.send_all(["OPEN"])
+  expect kiln.send("CORRECT 1 6 dry") == "ERR no_piece"
+}

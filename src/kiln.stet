@@ -13,6 +13,9 @@ import ./units { Minutes, degree }
 
 const max_pieces = 500
 
+// Pieces are numbered in the order of entry.
+pub type PieceNumber = Int where 1 <= it <= max_pieces
+
 data Outage { since: Minutes, interrupted_firing: Bool, interrupted_cooling: Bool = false }
 
 pub type Decision = resumed | finished | abandoned | cooling
@@ -74,7 +77,7 @@ pub type Kiln {
   claim every method except [cut_power, restore_power] { @outage == (old self).outage }
 
   // No piece is forgotten while it's in the kiln, and none is slipped in after a firing begins.
-  claim every method except [open] {
+  claim every method except [correct_piece, open] {
     @pieces == (old self).pieces
       or ((old self).firing is none
         and @pieces.size == (old self).pieces.size + 1
@@ -118,6 +121,22 @@ pub fn Kiln.add_piece(edit self, piece: Piece) {
   if @firing is not none { fail Refusal.in_use }
   if @pieces.size >= max_pieces { fail Refusal.full }
   @pieces.push(piece)
+}
+
+// Replaces all of a piece's details.
+pub fn Kiln.correct_piece(edit self, number: PieceNumber, piece: Piece) {
+  // It changes only the piece that it names, and never the number of pieces.
+  claim @pieces.size == old @pieces.size
+  claim every index in 0..@pieces.size {
+    @pieces[index] == if succeeds and index + 1 == number { piece } else { (old @pieces)[index] }
+  }
+
+  claim identical(self, Kiln { ..old self, pieces: @pieces })
+  claim (fails :no_piece) == (number > @pieces.size)
+
+  if number > @pieces.size { fail Refusal.no_piece }
+  if @firing is not none { fail Refusal.in_use }
+  @pieces[number - 1] = piece
 }
 
 // Says how the program would go, or fails if it may not be used on this load.

@@ -1,6 +1,7 @@
 // Parses a line into a request. README.md describes the protocol.
 import ./chamber { Strength, Zone }
 import ./clay { Millimeters, Moisture, Piece }
+import ./kiln { PieceNumber }
 import ./program { Celsius, HoldMinutes, Program, Segment }
 import ./refusal { Refusal }
 import ./units { Rate }
@@ -13,6 +14,7 @@ pub type Request = command(Command) | query(Query)
 // A command may change the kiln, and a query only reads it.
 pub type Command =
   | add_piece(Piece)
+  | correct_piece(PieceNumber, Piece)
   | fire(Program)
   | stop
   | open
@@ -30,6 +32,7 @@ pub fn parse(line: [u8]) -> Request fails Refusal {
   arguments = words[1..]
   request: Request? = match verb {
     "PIECE" => parse_piece(arguments).map(piece => :command(:add_piece(piece)))
+    "CORRECT" => parse_correction(arguments)
     "CHECK" => parse_program(arguments).map(program => :query(:check(program)))
     "FIRE" => parse_program(arguments).map(program => :command(:fire(program)))
     "STOP" => bare(arguments, :command(:stop))
@@ -57,6 +60,12 @@ fn parse_element(arguments: [Str]) -> Request? {
 fn parse_advance(arguments: [Str]) -> Request? {
   [minutes] = arguments else return none
   :command(:advance(try Wait.of(try minutes.parse_digits(10))))
+}
+
+fn parse_correction(arguments: [Str]) -> Request? {
+  digits = try arguments.first()
+  number = try PieceNumber.of(try digits.parse_digits(10))
+  :command(:correct_piece(number, try parse_piece(arguments[1..])))
 }
 
 fn parse_piece(arguments: [Str]) -> Piece? {

@@ -9,6 +9,15 @@ test "a piece may have a limit of its own" {
 test "a piece needs a thickness in range, and has to say whether it's damp" {
   arguments = each("", "8", "0 dry", "101 dry", "-8 dry", "8 wet", "8 dry 0", "8 dry 40 1")
   expect parse("PIECE {arguments}") fails :bad_arguments
+  expect parse("CORRECT 1 {arguments}") fails :bad_arguments
+}
+
+test "a correction has a number from 1 to 500, and then a piece" {
+  expect parse("CORRECT 500 100 damp 40")
+    == :command(:correct_piece(500, Piece { thickness: 100, moisture: :damp, stated_limit: 40 }))
+  expect parse(
+    "CORRECT {each("", "8 dry", "0 8 dry", "501 8 dry", "+1 8 dry", "one 8 dry")}"
+  ) fails :bad_arguments
 }
 
 test "anything else isn't a command" {

@@ -7,6 +7,7 @@ pub type Refusal =
   | bad_arguments
   | full   // The kiln has no room for another piece.
   | empty  // No piece has been entered, so there's no limit to check a program against.
+  | no_piece
   | too_fast(TooFast)
   | cannot_finish(Ending)  // The heating would end in this way, or the cooling would overfire.
   | in_use                 // A load has been fired, or is being fired, and is still in the kiln.
@@ -26,6 +27,7 @@ pub fn Refusal.words(self) -> Text {
     :cannot_finish(ending) => "cannot_finish outcome={ending.name}"
     :no_power => "no_power"
     :empty => "empty"
+    :no_piece => "no_piece"
     :too_fast(fault) => "too_fast segment={fault.index + 1} limit={fault.limit}"
   }
 }

@@ -46,13 +46,24 @@ fn keeps_firing(before: Kiln, after: Kiln) -> Bool {
 }
 
 // Pieces are added only before a firing, and come out only all together, through an unlatched lid.
+// In between, only a correction changes one.
 fn keeps_pieces(before: Kiln, after: Kiln) -> Bool {
   if after.pieces.is_empty() and after.firing is none { return not before.is_latched() }
+  if after.pieces != before.pieces and is_correction(before, after) { return true }
   if before.firing is not none {
     return after.firing is not none and after.pieces == before.pieces
   }
 
   after.pieces.size >= before.pieces.size and after.pieces[..before.pieces.size] == before.pieces
+}
+
+// At most one piece differs, and the clock and the firing are as they were.
+fn is_correction(before: Kiln, after: Kiln) -> Bool {
+  if after.minute != before.minute or after.firing != before.firing { return false }
+  after.pieces.size == before.pieces.size and every index in 0..before.pieces.size {
+    after.pieces[index] == before.pieces[index]
+      or after.pieces[index + 1..] == before.pieces[index + 1..]
+  }
 }
 
 fn keeps_risk(before: Kiln, after: Kiln) -> Bool {

@@ -40,6 +40,18 @@ test "before a firing, a change can add pieces or take them all out, but can't f
   expect not keeps_pieces(before, loaded_with([5, 6, 20]))
 }
 
+test "a change can correct one piece, but not two, nor add one or pass time as it does" {
+  before = loaded_with([5, 20, 6])
+  expect keeps_pieces(before, loaded_with([each(4, 7), 20, 6]))
+  expect keeps_pieces(before, loaded_with([5, 20, 7]))
+  expect not keeps_pieces(before, loaded_with([6, 20, 5]))
+  expect not keeps_pieces(before, loaded_with([5, 2, 6, 6]))
+
+  var later = loaded_with([5, 2, 6])
+  later.advance(1)
+  expect not keeps_pieces(before, later)
+}
+
 test "a change can't forget that a zone was at risk, except by unloading the kiln" {
   safe = kiln_after(5_000)
   var at_risk = loaded_with([20])
