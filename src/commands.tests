@@ -537,3 +537,77 @@ test "a correction needs the right form, and then a piece that has its number" {
   kiln.send_all(["OPEN"])
   expect kiln.send("CORRECT 1 6 dry") == "ERR no_piece"
 }
+
+fn kiln_with(piece: Str, program: Str, minutes: Int) -> Kiln {
+  var kiln = Kiln()
+  kiln.send_all(["PIECE {piece}", "FIRE {program}", "ADVANCE {minutes}"])
+  kiln
+}
+
+test "a correction during a firing takes away a warning that was only forecast" {
+  var kiln = kiln_with("20 dry", heat, 300)
+  expect kiln.send("STATUS").ends_with(" crack_risk=top,middle,bottom")
+  expect kiln.send("CORRECT 1 8 dry") == "OK pieces=1 drying_limit=187 limit=187"
+  expect kiln.send("STATUS")
+    == "OK minute=300 state=ramping power=on lid=latched pieces=1 zones=320.0,320.0,320.0 "
+      + "elements=100,100,100 weak=none segment=1/2 held=0 work=0,0,0 outcome=matured "
+      + "final_hold=20/20 ends_at=1220 opens_at=2373"
+  expect kiln.send("PIECE 8 dry") == "ERR in_use"
+  kiln.send_all(["ADVANCE 3000"])
+  expect kiln.show(["state", "outcome", "crack_risk"]) == "state=cooled outcome=matured"
+}
+
+test "a correction doesn't judge the minutes that have passed again" {
+  (entered, corrected, limit, warning) =
+    each((20, 8, 187, " crack_risk=top,middle,bottom"), (8, 100, 15, ""))
+  var kiln = kiln_with("{entered} dry", heat, 3_000)
+  expect kiln.send("CORRECT 1 {corrected} dry") == "OK pieces=1 drying_limit={limit} limit={limit}"
+  expect kiln.show(["state"]) == "state=cooled"
+  expect kiln.send("STATUS").ends_with(" opens_at=3000{warning}")
+}
+
+test "a correction that the heating is too fast for is refused until the heating ends" {
+  var kiln = kiln_with("8 dry", heat, each(1, 300, 1_219))
+  if each(false, true) { kiln.send_all(["CUT"]) }
+  before = copy kiln
+  expect kiln.send("CORRECT 1 60 dry") == "ERR too_fast segment=1 limit=25"
+  expect kiln.send("CORRECT 1 8 dry 59") == "ERR too_fast segment=1 limit=59"
+  expect kiln.send("CORRECT 2 60 dry") == "ERR no_piece"
+  expect kiln == before
+
+  expect kiln.send("CORRECT 1 25 dry") == "OK pieces=1 drying_limit=60 limit=60"
+  kiln.send_all(each(["STOP"], ["RESTORE"]) + ["ADVANCE 1220"])
+  expect kiln.send("CORRECT 1 60 dry") == "OK pieces=1 drying_limit=25 limit=25"
+}
+
+// With the first of these programs, the top zone is just short of 800 degrees at minute 335.
+test "a finished segment refuses a correction only while a cut could send a zone back through it" {
+  (first, minutes, reply) = each(
+    ("300:573:0", 335, "ERR too_fast segment=1 limit=75"),
+    ("300:573:0", 336, "OK pieces=1 drying_limit=75 limit=75"),
+    ("300:574:0", 500, "ERR too_fast segment=1 limit=75"),
+  )
+  var kiln = kiln_with("5 dry", "{first} 60:1220:20", minutes)
+  expect kiln.show(["segment"]) == "segment=2/2"
+  expect kiln.send("CORRECT 1 20 dry") == reply
+}
+
+test "a piece can be called damp once it can never be heated from below 120 degrees again" {
+  (minutes, reply) =
+    each((779, "ERR too_fast segment=1 limit=46"), (780, "OK pieces=1 drying_limit=46 limit=187"))
+  var kiln = kiln_with("8 dry", heat, minutes)
+  expect kiln.send("CORRECT 1 8 damp") == reply
+}
+
+test "a correction that only a cooling segment is too fast for is taken, with a warning" {
+  var kiln = kiln_cooling_at(each(300, 1_250, 1_650))
+  var uncorrected = copy kiln
+  expect kiln.send("CORRECT 1 21 dry") == "OK pieces=1 drying_limit=71 limit=71"
+  for minutes in [1, 200, 3_000] {
+    expect kiln.send("STATUS") == "{uncorrected.send("STATUS")} crack_risk=top,middle,bottom"
+    kiln.send_all(["ADVANCE {minutes}"])
+    uncorrected.send_all(["ADVANCE {minutes}"])
+  }
+
+  expect kiln.at_risk == [true; 3]
+}

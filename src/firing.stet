@@ -117,6 +117,11 @@ pub spec fn Firing.is_unchilled_in(self, chamber: Chamber) -> Bool {
   }
 }
 
+// The coldest that a zone could still be heated from, since a cut can send it back any distance.
+pub fn Firing.coldest_start(self) -> Temperature {
+  if @peak >= fusing { quartz_inversion } else { room }
+}
+
 fn Firing.segment(self) -> Segment { @program.heating[@index] }
 
 pub fn Firing.is_on_final_segment(self) -> Bool { @index == @program.heating.size - 1 }

@@ -32,8 +32,15 @@ pub type Kiln {
   pub readonly at_risk: AtRisk = no_risk,  // the zones that have cooled too fast for this load
   outage: Outage? = none,
 }
-  // No load is ever fired by a program that's too fast for one of its pieces.
-  claim if @firing is some(firing) { firing.program.suits(@pieces) }
+  // No load is ever left to heating that could still be too fast for one of its pieces.
+  claim if @firing is some(firing) and firing.is_heating() {
+    firing.program.heats_gently(@pieces, from: firing.coldest_start())
+  }
+
+  // A load is fired by a program that suits all of it, and only a correction can change that.
+  claim every method except [correct_piece] {
+    if (old self).is_suited() { @is_suited() }
+  }
 
   // While the kiln is open for loading, no zone is above 50 degrees.
   claim if @firing is none {
@@ -96,6 +103,10 @@ pub fn Kiln.is_cooling(self) -> Bool { @firing is some(firing) and firing.is_coo
 
 pub spec fn Kiln.model(self) -> Model { model.of(@firing, @chamber) }
 
+pub spec fn Kiln.is_suited(self) -> Bool {
+  if @firing is some(firing) { firing.program.suits(@pieces) } else { true }
+}
+
 pub spec fn Kiln.is_heating_paused(self) -> Bool { @is_heating() and not @has_power() }
 
 // During a power cut, this supposes that the power comes back now.
@@ -134,8 +145,16 @@ pub fn Kiln.correct_piece(edit self, number: PieceNumber, piece: Piece) {
   claim identical(self, Kiln { ..old self, pieces: @pieces })
   claim (fails :no_piece) == (number > @pieces.size)
 
+  // A piece that's there can always be corrected, unless it might then be heated too fast.
+  claim succeeds == (number <= @pieces.size and not @model().may_rush(piece))
+  claim if fails and number <= @pieces.size { fails :too_fast(_) }
+
   if number > @pieces.size { fail Refusal.no_piece }
-  if @firing is not none { fail Refusal.in_use }
+  if @firing is some(firing) and firing.is_heating() {
+    fault = firing.program.find_too_fast_heating([piece], from: firing.coldest_start())
+    if fault is some(found) { fail Refusal.too_fast(found) }
+  }
+
   @pieces[number - 1] = piece
 }
 
@@ -342,9 +361,12 @@ fn Kiln.pass_minute(edit self) {
     every zone in 0..3 { @chamber.temperatures[zone] <= before[zone] }
   }
 
-  // While the cooling segments have power, no zone with a sound element is put at risk.
+  // While the cooling segments have power, no zone with a sound element is put at risk, unless a
+  // correction has shown them to be too fast.
+  spec is_cooled_gently =
+    old (@is_cooling() and @firing is some(fired) and fired.program.cools_gently(@pieces))
   claim every zone: Zone {
-    if (old self).is_cooling() and @has_power() and @chamber.strengths[Int(zone)] >= 80 {
+    if is_cooled_gently and @has_power() and @chamber.strengths[Int(zone)] >= 80 {
       not is_risky(@pieces, zone, old @chamber, @chamber)
     }
   }
@@ -354,9 +376,9 @@ fn Kiln.pass_minute(edit self) {
 
     // Each zone climbs no faster than the program, which is within the limits wherever the zone is.
     proof {
-      suits_throughout(firing.program, @pieces, @chamber.temperatures[0])
-      suits_throughout(firing.program, @pieces, @chamber.temperatures[1])
-      suits_throughout(firing.program, @pieces, @chamber.temperatures[2])
+      suits_throughout(firing.program, @pieces, firing.coldest_start(), @chamber.temperatures[0])
+      suits_throughout(firing.program, @pieces, firing.coldest_start(), @chamber.temperatures[1])
+      suits_throughout(firing.program, @pieces, firing.coldest_start(), @chamber.temperatures[2])
     }
 
     firing.heat(edit @chamber)

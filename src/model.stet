@@ -287,8 +287,26 @@ pub spec fn Model.risks(self, pieces: [Piece], zone: Zone, minutes: Int, has_pow
     )
 }
 
+// Once a zone has been to 800 degrees, nothing is reheated from below 573.
+spec fn Progress.floor(self) -> Temperature {
+  if @peak >= 800 * degree { 573 * degree } else { room }
+}
+
+// The heating hasn't ended, and is too fast for the piece somewhere that a zone could climb from.
+pub spec fn Model.may_rush(self, piece: Piece) -> Bool {
+  progress = @progress else return false
+  @is_heating() and any temperature: Temperature {
+    temperature >= progress.floor()
+      and progress.program.rate_at(temperature) is some(rate)
+      and rate > piece.limit_at(temperature)
+  }
+}
+
+// Whatever heating is left is within the limits, wherever the zones are or can get to.
 pub spec fn Model.suits(self, pieces: [Piece]) -> Bool {
-  if @progress is some(progress) { progress.program.suits(pieces) } else { true }
+  progress = @progress else return true
+  if not @is_heating() { return true }
+  lowest(@chamber) >= progress.floor() and progress.program.heats_gently(pieces, progress.floor())
 }
 
 proof fn next_is_gentle(now: Model, has_power: Bool, pieces: [Piece]) {
@@ -298,10 +316,10 @@ proof fn next_is_gentle(now: Model, has_power: Bool, pieces: [Piece]) {
   claim is_gentle(pieces, now.chamber, now.next(has_power).chamber)
 
   // Each zone climbs no faster than the program, which is within the limits wherever the zone is.
-  if now.progress is some(progress) {
-    suits_throughout(progress.program, pieces, now.chamber.temperatures[0])
-    suits_throughout(progress.program, pieces, now.chamber.temperatures[1])
-    suits_throughout(progress.program, pieces, now.chamber.temperatures[2])
+  if now.is_heating() and now.progress is some(progress) {
+    suits_throughout(progress.program, pieces, progress.floor(), now.chamber.temperatures[0])
+    suits_throughout(progress.program, pieces, progress.floor(), now.chamber.temperatures[1])
+    suits_throughout(progress.program, pieces, progress.floor(), now.chamber.temperatures[2])
   }
 }
 

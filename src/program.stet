@@ -55,23 +55,38 @@ pub fn Program.rate_at(self, temperature: Temperature) -> Rate? {
 }
 
 pub fn Program.suits(self, pieces: [Piece]) -> Bool {
-  @heats_gently(pieces) and @cooling.all(segment => segment.cools_gently(pieces))
+  @heats_gently(pieces, from: room) and @cools_gently(pieces)
+}
+
+pub fn Program.cools_gently(self, pieces: [Piece]) -> Bool {
+  @cooling.all(segment => segment.cools_gently(pieces))
 }
 
 fn Segment.cools_gently(self, pieces: [Piece]) -> Bool {
   @celsius >= 650 or pieces.all(piece => @rate <= piece.limit_at(120 * degree))
 }
 
-// A limit never falls as the clay gets hotter, so a ramp is only compared with it at its start.
-fn Program.heats_gently(self, pieces: [Piece]) -> Bool {
-  every index in 0..@heating.size {
-    pieces.all(piece => @heating[index].rate <= piece.limit_at(@start_of(index)))
-  }
+// This leaves out whatever is below `from`.
+pub fn Program.heats_gently(self, pieces: [Piece], from: Temperature) -> Bool {
+  every index in 0..@heating.size { @ramps_gently(index, pieces, from) }
 }
 
-// A program that suits a load is within every piece's limit at every temperature.
-pub proof fn suits_throughout(program: Program, pieces: [Piece], temperature: Temperature) {
-  require program.suits(pieces)
+// A limit never falls as the clay gets hotter, so a ramp is only compared with it at its start.
+fn Program.ramps_gently(self, index: Size, pieces: [Piece], from: Temperature) -> Bool {
+  require index < @heating.size
+
+  @heating[index].target() <= from
+    or pieces.all(piece => @heating[index].rate <= piece.limit_at(max(@start_of(index), from)))
+}
+
+// A program that heats a load gently is within every piece's limit at every temperature from there.
+pub proof fn suits_throughout(
+  program: Program,
+  pieces: [Piece],
+  from: Temperature,
+  temperature: Temperature,
+) {
+  require program.heats_gently(pieces, from), from <= temperature
 
   claim if program.rate_at(temperature) is some(rate) {
     every piece in pieces { rate <= piece.limit_at(temperature) }
@@ -96,18 +111,34 @@ pub fn Program.find_too_fast(self, pieces: [Piece]) -> TooFast? {
     not @cooling[fault.index - @heating.size].cools_gently(pieces)
   }
 
-  for index, segment in @heating {
-    invariant every done in 0..index {
-      pieces.all(piece => @heating[done].rate <= piece.limit_at(@start_of(done)))
-    }
-
-    if clay.limit_at(pieces, @start_of(index)) is some(limit) and segment.rate > limit {
-      return TooFast { index, limit }
-    }
-  }
+  if @find_too_fast_heating(pieces, from: room) is some(fault) { return fault }
 
   limit = try clay.dry_limit(pieces)
   index =
     try @cooling.find_where(segment => segment.target() < brittle_from and segment.rate > limit)
   TooFast { index: @heating.size + index, limit }
+}
+
+// Finds the first heating segment that's too fast for one of the pieces, at `from` or above.
+pub fn Program.find_too_fast_heating(self, pieces: [Piece], from: Temperature) -> TooFast? {
+  claim (result is none) == @heats_gently(pieces, from)
+
+  // There's a temperature at which the program really would climb faster than a piece may.
+  claim if result is some(fault) {
+    fault.index < @heating.size
+      and @rate_at(max(@start_of(fault.index), from)) is some(rate)
+      and any piece in pieces { rate > piece.limit_at(max(@start_of(fault.index), from)) }
+  }
+
+  for index, segment in @heating {
+    invariant every done in 0..index { @ramps_gently(done, pieces, from) }
+
+    if segment.target() <= from { continue }
+    start = max(@start_of(index), from)
+    if clay.limit_at(pieces, start) is some(limit) and segment.rate > limit {
+      return TooFast { index, limit }
+    }
+  }
+
+  none
 }
