@@ -35,13 +35,14 @@ fn Load.limit(self, celsius: Int) -> Int {
   if @is_damp and celsius < 120 { dry_limit / 4 } else { dry_limit }
 }
 
+fn Load.piece(self) -> Piece {
+  Piece { thickness: @thickness, moisture: if @is_damp { :damp } else { :dry } }
+}
+
 // Heats the load as fast as its limits allow, and cools it no faster than they do.
 fn Watcher.new(load: Load, descents: [Descent] = []) -> Watcher {
   var kiln = Kiln()
-  kiln.add_piece(Piece {
-    thickness: load.thickness,
-    moisture: if load.is_damp { :damp } else { :dry },
-  })
+  kiln.add_piece(load.piece())
 
   var segments: List<(Int, Int, Int)> = [
     (load.limit(20), 120, load.drying_hold),
@@ -229,6 +230,39 @@ test "no night harms a load that has cooling segments, or makes the controller l
   if is_stopped and watcher.kiln.is_firing() {
     watcher.kiln.stop()
     watcher.plain.stop()
+  }
+
+  watcher.finish()
+}
+
+// The plain kiln's night goes on as it was, and the watcher judges the rest by the new limits.
+fn Watcher.correct(edit self, thickness: Thickness, is_damp: Bool) {
+  corrected = Load { ..@load, thickness, is_damp }
+  if @plain.may_exceed(celsius => corrected.limit(celsius)) {
+    expect @kiln.correct_piece(1, corrected.piece()) fails :too_fast(_)
+  } else {
+    @kiln.correct_piece(1, corrected.piece())
+    @load = corrected
+  }
+
+  expect @kiln.pieces == [@load.piece()]
+}
+
+type Tenths = Int where 0 <= it <= 11
+
+test "no night harms a piece that's corrected in it, or makes the controller lie" (
+  load: Load,
+  descents: [Descent; 2],
+  tenths_heated: Tenths,
+  events: [(Thickness, Bool, Event, Span); 5],
+) {
+  set_time_limit(120s)
+  var watcher = Watcher(load, descents)
+  for _ in 0..watcher.firing().ideal.minutes * tenths_heated / 10 { watcher.pass_minute() }
+  for (thickness, is_damp, event, span) in events {
+    watcher.correct(thickness, is_damp)
+    watcher.apply(event)
+    for _ in 0..span { watcher.pass_minute() }
   }
 
   watcher.finish()

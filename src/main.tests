@@ -288,6 +288,85 @@ test "of two callers who stop the cooling at once, one is refused, and the outco
   })
 }
 
+// ## Corrections
+
+fn heat_for(minutes: Int, piece: Str) {
+  for request in ["PIECE {piece}", "FIRE 60:1100:0 60:1220:20", "ADVANCE {minutes}"] {
+    expect send(request).starts_with("OK")
+  }
+}
+
+test "a correction that's made during a cut outlasts a crash" {
+  with_server(() => {
+    heat_for(300, "8 dry")
+    expect send("CUT") == "OK"
+    expect send("CORRECT 1 20 dry") == "OK pieces=1 drying_limit=75 limit=75"
+    if each(true, false) { power_loss() } else { kill() }
+    start([])
+    expect send("RESTORE", "later") == "OK decision=resumed"
+    expect send("STATUS", "later").ends_with(
+      " ends_at=1220 opens_at=2373 crack_risk=top,middle,bottom last_cut=0 decision=resumed"
+    )
+  })
+}
+
+test "a kiln whose program no longer suits its corrected load is read back" {
+  (minute, piece) = each((900, "20 damp"), (1_250, "100 damp"), (5_000, "100 damp"))
+  with_server(() => {
+    fire_thick_load_for(minute)
+    expect send("CORRECT 1 {piece}").starts_with("OK")
+    fields = ["state", "pieces", "segment", "opens_at", "crack_risk"]
+    shown = show(fields)
+    power_loss()
+    start([])
+    expect show(fields, "later") == shown
+  })
+}
+
+test "whatever fails, a correction that was confirmed is kept, and one that wasn't saved isn't" {
+  with_server(() => {
+    heat_for(300, "8 dry")
+    reply = simulate(() => send("CORRECT 1 20 dry"))
+
+    power_loss()
+    start([])
+    shown = show(["pieces", "crack_risk"])
+    was_saved = shown == "pieces=1 crack_risk=top,middle,bottom"
+    expect was_saved or (shown == "pieces=1" and not reply.starts_with("OK"))
+    expect not was_saved or reply != "ERR not_saved"
+  })
+}
+
+test "corrections and a new piece that are sent at once all take effect" {
+  with_server(() => {
+    for _ in 0..2 { expect send("PIECE 60 dry").starts_with("OK") }
+    lines = ["CORRECT 1 6 damp", "CORRECT 2 10 dry", "PIECE 5 dry"]
+    replies = simulate(only: [], () => tasks.map(lines, line => send(line, line)))
+    expect replies.all(reply => reply.starts_with("OK"))
+    expect send("PIECE 5 dry") == "OK pieces=4 drying_limit=62 limit=150"
+  })
+}
+
+test "of a FIRE and a correction that it's too fast for, whichever comes second is refused" {
+  with_server(() => {
+    expect send("PIECE 6 damp").starts_with("OK")
+    lines = [fire_glaze, "CORRECT 1 40 damp"]
+    replies = simulate(only: [], () => tasks.map(lines, line => send(line, line)))
+    expect replies == ["OK ends_at=670 opens_at=1823", "ERR too_fast segment=1 limit=9"]
+      or replies == ["ERR too_fast segment=1 limit=9", "OK pieces=1 drying_limit=9 limit=37"]
+  })
+}
+
+test "the minutes that the clock hasn't caught up with are judged by the old details" {
+  (entered, corrected, warning) = each((20, 8, "crack_risk=top,middle,bottom"), (8, 100, ""))
+  with_server_at(1, () => {
+    heat_for(300, "{entered} dry")
+    move_clock(48h)
+    expect send("CORRECT 1 {corrected} dry").starts_with("OK")
+    expect show(["crack_risk"]) == warning
+  })
+}
+
 // ## Starts that fail
 
 // Stops the server, and gives its port to one that has another kiln.
@@ -396,6 +475,8 @@ test "a monitor isn't shown progress that a crash could take back" {
 
 table Step     | line: Str {
   add_piece    | "PIECE 6 damp"
+  make_thicker | "CORRECT 1 20 damp"
+  make_thinner | "CORRECT 1 5 dry"
   fire         | fire_glaze
   wait_briefly | "ADVANCE 20"
   wait_hours   | "ADVANCE 320"

@@ -75,6 +75,17 @@ pub fn PlainKiln.will_withhold(self) -> Bool {
   continued.has_withheld
 }
 
+// Whether heating is still to come that could go over the limit for some whole degree.
+pub fn PlainKiln.may_exceed(self, limit_at: fn(Int) -> Int) -> Bool {
+  if @outcome is not none { return false }
+  for celsius in (if @has_fused { 573 } else { 20 })..1300 {
+    rate = @segments.first_where(segment => celsius < segment.1)?.0 else 0
+    if rate > limit_at(celsius) { return true }
+  }
+
+  false
+}
+
 fn PlainKiln.loss(self, zone: Int) -> Int {
   (@temperatures[zone] - 20 * 60).ceil_div([280, 320, 300][zone])
 }

@@ -51,11 +51,16 @@ fn fire_largest(port: net.Port) {
   expect_reply(client, "FIRE {segments.join(" ")}", "OK ends_at=122880 ")
   if crowd(port, "STATUS").size != 1 { panic("monitors saw different kilns") }
   expect_reply(client, "ADVANCE 122160", "OK minute=122160")
+  if crowd(port, "CORRECT 500 100 damp 2") != Set.of(["OK pieces=500 drying_limit=2 limit=2"]) {
+    panic("a correction went wrong")
+  }
 }
 
 fn finish_largest(port: net.Port) {
   client = net.connect("127.0.0.1", port)
   expect_reply(client, "STATUS", "segment=32/32 held=720 work=97,97,97")
+  expect_reply(client, "CORRECT 1 6 dry", "OK pieces=500 drying_limit=2 limit=2")
+  expect_reply(client, "CORRECT 500 6 dry", "OK pieces=500 drying_limit=3 limit=15")
   expect_reply(client, "OPEN", "ERR latched")
   expect_reply(client, "ADVANCE 1000000", "OK")
   expect_reply(client, "STATUS", "work=100,100,100 outcome=matured final_hold=1440/1440")
