@@ -6,6 +6,17 @@ import ./status
 import ./units { Minutes, room }
 
 pub fn run(edit kiln: Kiln, command: Command) -> Text {
+  // Only a correction changes a piece that's in the kiln, and then just the one that it names.
+  claim every index in 0..min(kiln.pieces.size, old kiln.pieces.size) {
+    if succeeds and command is :correct_piece(number, piece) and number == index + 1 {
+      kiln.pieces[index] == piece
+    } else {
+      kiln.pieces[index] == (old kiln.pieces)[index]
+    }
+  }
+
+  claim if command is :correct_piece(_, _) { kiln.pieces.size == old kiln.pieces.size }
+
   match command {
     :add_piece(piece) => {
       kiln.add_piece(piece)
