@@ -1,0 +1,32 @@
+# Reviews
+
+## 2027-01-07, after `CORRECT` (57a8762)
+One bug was found in the program, and one piece of harmful advice in README.md.
+
+### What was tried
+- About 51,000 random requests and 650 kills gave just the replies of a separate kiln, written in Python for this review. They reached every state, outcome and decision, with programs at the edge of each temperature rule.
+- Odd spacing, digits and bytes, cut-off and overlong lines, HTTP, pipelining, and eight callers at once during a kill. With 500 pieces and 32 segments, `FIRE`, `STATUS`, `RESTORE` and `ADVANCE 1000000` each took 15 ms or less.
+- Data files that were cut short, damaged, removed, replaced in use or reached through a link, a second server, and a failing disk. Each was survived, refused or logged. Eight kilns that the first version saved all opened.
+- A real clock that's set back, and a slow disk. These ran the unchanged `main` in `scenarios`, since the machine's clock can't be moved.
+
+### Bugs
+**1. Setting the real clock back by up to about a minute stops the kiln's clock for that long, with no warning.**
+- Input: at `--speed 600`, send `PIECE 6 damp`, `FIRE 60:120:30 150:1120:0 60:1220:40`, `ADVANCE 600` and `CUT`. Wait 2 s, set the clock back 30 s, wait 28 s, and send `RESTORE`. In src/main.tests, that's `with_server_at(600, …)`, `fire_for(600)` and `move_clock(-30s)`.
+- Right: `OK decision=abandoned`, with `outcome=chilled` and a `last_cut` of about 300. NOTES.md says "If the real clock is set back, the kiln's clock goes on from where it was". That's the answer with no step (`last_cut=303`), and with a step of two minutes or an hour (293).
+- Seen: `OK decision=resumed`, with `minute=620 outcome=matured last_cut=17` and no `behind`. The minutes are never made up: at `--speed 60`, the 100 s after a step of 59 s played 42 minutes. The loss grows with the speed, so at the default it's about one kiln minute.
+
+**2. README.md said that only `STOP` protects a piece whose correction is refused, but `STOP` can be what ruins it.** The sentence is corrected in the next commit.
+- Input: `PIECE 6 dry`, `FIRE 150:1100:0 60:1220:20 9999:650:0 75:300:0`, `ADVANCE 500`. `CORRECT 1 20 dry` gives `ERR too_fast segment=1 limit=75`, though the kiln is in segment 2 and all that's left of the program suits the piece.
+- Right: leave it. The correction is taken at minute 572, and the load ends `matured` with no `crack_risk`.
+- Seen, on following the advice: `outcome=stopped work=9,9,9 crack_risk=top,middle,bottom`, since `STOP` skips the cooling segments. NOTES.md's first question likewise says that the piece is in danger until `STOP`.
+
+### For the owner to decide
+Each of these follows README.md or NOTES.md, but could hurt a user.
+1. **A refused correction leaves a healthy status.** After `PIECE 6 dry`, `FIRE 150:1220:20` and `ADVANCE 10`, `CORRECT 1 60 damp` gives `ERR too_fast segment=1 limit=6`. The kiln goes on at 25 times that limit, and ends `matured` with no `crack_risk`. The ticket asked for the correction to be taken, so that the monitor doesn't describe the wrong load all night. This is NOTES.md's first question, and it's still open.
+2. **A correction that's taken never says that harm is already done.** After `PIECE 6 dry`, `FIRE 250:573:0 60:1220:20` and `ADVANCE 400`, `CORRECT 1 6 damp` is `OK` and nothing warns, though the piece was dried at four times its limit. Nor does a load that's corrected to 20 mm after it has cooled freely get a `crack_risk`.
+3. **A correction doesn't slow the cooling.** With `FIRE 60:1100:0 60:1220:20 9999:650:0 150:300:0`, a piece that's corrected to 20 mm at minute 100 gets a `crack_risk`, and no command can avert it short of stopping the firing that early. This is NOTES.md's second question.
+4. **A `matured` load can really have had over twice its heat work,** since a free fall after the heating isn't counted. `PIECE 5 dry`, `ELEMENT bottom 71` and `FIRE 150:1000:0` end with `work=166,166,105 outcome=matured`. By the same curve, the fall brings that to 232, 241 and 154.
+5. **A moment's restart counts as a cut.** It replaces `last_cut=200` with `last_cut=0`. If an element is at 0 just then, it abandons the load for good, though the element is mended in the same minute.
+6. **A hung save hides a ruined load.** At `--speed 600`, 30 s into a cut and a 40 s save, the status had `minute=603 outcome=matured` and no `behind`. By then the load had chilled.
+7. **Setting the clock back while the server is down hides the cut.** Five hours down near the peak, with the clock set back four, gave `last_cut=60 decision=resumed`. Five hours chills that load.
+8. **Anyone who can connect can `STOP` a firing,** which can't be undone.
