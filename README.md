@@ -55,7 +55,7 @@ Each request and each reply is one line. Temperatures are in °C, rates in °C a
 | Request | What it does |
 |-|-|
 | `PIECE mm dry\|damp [rate]` | Adds a piece of 1 to 100 mm, up to 500 of them. Its limit is 1500 / mm, at most 300, and a quarter of that below 120 °C if it's damp. `rate` can lower it. The reply has the load's limits below and from 120 °C |
-| `CORRECT number mm dry\|damp [rate]` | Replaces all of a piece's details, at any time until the load is taken out, and replies as `PIECE` does. A piece's number is the `pieces` that `PIECE` gave for it. A firing carries on with its program, and the limits and `crack_risk` go by the new details from then on. It's refused as `too_fast` if the heating could still be too fast for the piece, even after a cut (see NOTES.md). Only `STOP` protects such a piece, and it can then be corrected |
+| `CORRECT number mm dry\|damp [rate]` | Replaces all of a piece's details, at any time until the load is taken out, and replies as `PIECE` does. A piece's number is the `pieces` that `PIECE` gave for it. A firing carries on with its program, and the limits and `crack_risk` go by the new details from then on. It's refused as `too_fast` if the heating could still be too fast for the piece, even after a cut (see NOTES.md). The firing then goes on with the old details, and the piece can be corrected once the heating ends. `STOP` ends it now, but also skips the cooling segments, so it may do more harm if the segment that's named is already finished |
 | `FIRE rate:celsius:hold …` | Starts a program of up to 32 segments. Each is a ramp that ends at 21 to 1300 °C, and a hold of up to 1440 minutes. Each ends hotter than the last, up to the hottest, and any after that are cooling segments, which each end cooler. One of those that ends below 650 °C can't be faster than the load's `limit` |
 | `CHECK rate:celsius:hold …` | Checks and forecasts a program without starting it |
 | `STATUS` | Describes the kiln |
@@ -83,21 +83,23 @@ A refusal changes nothing, and is `ERR` with one of `bad_arguments`, `full`, `em
 
 ## What's proved
 These hold for the simulated kiln, for every load, program and order of events.
-- **Programs.** A firing never begins with a program that heats too fast for one of the pieces, or has a cooling segment that ends below 650 °C and is too fast for one. `FIRE` and `CHECK` call no other program too fast. With power, a waiting load is fired by every program that suits it, will mature it and won't need an element kept off to prevent overfiring, and by no other.
-- **Corrections.** A correction gives the piece that it names the new details, and changes nothing else in the kiln, nor the number of pieces. A piece that's there can always be corrected, unless the heating hasn't ended and its rate is over the new limit at a temperature that it could still climb from. No other command changes a piece.
+- **Programs.** `FIRE` and `CHECK` call a program too fast exactly when it heats too fast for one of the pieces, or has a cooling segment that ends below 650 °C and is too fast for one. With power, a waiting load is fired exactly when the program isn't too fast, will mature it and won't need an element kept off to prevent overfiring.
+- **Corrections.** A correction gives the piece that it names the new details, and changes nothing else in the kiln, nor the number of pieces. A correction to a piece that's there is refused only if the heating could still be too fast for it, even by climbing back after a cut. No other command changes a piece.
 - **Heating.** In no minute does a zone rise by more than any piece's limit, by its details at the time, even while it recovers from a cut. Advancing the clock plays each of its minutes exactly once, and nothing else changes a temperature.
 - **Holds.** A minute of the heating counts once toward the current hold if it has power and begins at that hold's temperature, and otherwise not at all. The program moves to the next heating segment only when all of the hold has been served. A kiln that's being heated is called `holding` when it's at that temperature, and otherwise `ramping`, and no other kiln is called either.
-- **Cooling.** The cooling segments begin as soon as the heating ends, unless it was stopped, and their holds and heat work follow the rules in NOTES.md. In one with power, no zone falls faster than its rate, unless its element is too weak or is off to prevent overfiring, and no zone is put at risk unless its element is weak or a correction has made a cooling segment too fast for the load. Cooling never makes a zone hotter, brings it to twice its heat work or changes an outcome.
-- **The warning.** A zone is recorded as at risk exactly when a minute has cooled it too fast for the pieces as they were then described, and stays so until the load is taken out. The zones to be named are those and the ones that are forecast. Putting their names in a reply is only tested.
+- **Cooling.** The cooling segments begin as soon as the heating ends, unless it was stopped, and their holds and heat work follow the rules in NOTES.md. While they have power, no zone falls faster than the segment's rate, unless its element is too weak or is off to prevent overfiring. Nor is a zone then put at risk of cracking, unless its element is weak or a correction has made a cooling segment too fast for the load. Cooling never makes a zone hotter, brings it to twice its heat work or changes an outcome.
+- **The warning.** A zone is recorded as at risk exactly when a minute between 650 and 200 °C has cooled it too fast for the pieces as they were then described. It stays so until the load is taken out. `crack_risk` is those zones and the ones that are forecast to join them.
 - **Power cuts.** Until the load is taken out, its heat work never falls, its program never goes back a segment or a minute of a hold, and a firing that has ended never restarts. A minute without power uses up none of the program.
 - **The decision.** When the power returns, the heating is resumed exactly when going on would mature it, if the power stays on and the elements stay as they are. The same goes for a restart. The decision is `cooling` exactly when the cut began in a cooling segment. A load that's being heated has never been chilled: once a zone has been to 800 °C, the heating ends in the minute that any zone falls below 573 °C.
 - **The end.** Every firing that has power comes to an end. A load is called matured only if every zone's heat work has reached the target and none has reached twice that. Once the heating has ended, nothing gets hotter.
 - **The lid.** It opens exactly when no firing is running and every zone is at 50 °C or below.
-- **Forecasts.** If the power stays on and the elements and pieces stay as they are, the outcome, the final hold, the end of the firing and the opening time come true to the minute, and just the zones that were forecast are put at risk before then.
-- **Saves.** No command, tick of the clock or restart can save a firing that's been set back, drop a piece or forget a risk without unloading the kiln, unload a latched kiln or set the clock back. One that changes a piece changes no other, nor the firing or the clock. The temperatures and the progress that it saves are just what the minutes on the clock have made of them. All but that last rule are also checked on every save.
+- **Forecasts.** The outcome, the final hold, the end of the firing and the opening time come true to the minute, and just the zones that were forecast are put at risk before then. That supposes no cut, restart or `STOP`, and that the elements and pieces stay as they are.
+- **Saves.** No command, tick of the clock or restart can save a firing that's been set back, drop a piece or forget a risk without unloading the kiln, unload a latched kiln or set the clock back. A save that changes a piece changes no other, nor the firing or the clock. Those rules are also checked on every save. The saved temperatures and progress are just what the minutes on the clock have made of them.
 
-Each minute of a firing is proved to follow the rules in src/model.stet, which are written separately from the controller, and "would mature" means by those rules. So the proofs can't tell whether the rules suit real clay (see NOTES.md). They also take three things as given, which are only tested: the kiln's physics, the heat work of a minute at each temperature, and a program's target. Generated nights compare those with a plain kiln that shares no code with the real one.
+Each minute of a firing is proved to follow the rules in src/model.stet, which are written separately from the controller, and "would mature" means by those rules. So the proofs can't tell whether the rules suit real clay (see NOTES.md). In particular, "heat work" is only what the controller counts. That leaves out a zone's free fall after the heating ends, which can take a matured load past twice its target.
 
-The rest is only tested too: that cooling segments make no difference to the heating, the segment and the hold that a status gives for them, the reported length of a cut, setting elements and reporting weak ones, reading each request and doing what it names, writing replies, and that whatever was confirmed or shown, such as a correction, survives crashes and a failing disk.
+The proofs take three things as given, which are only tested: the kiln's physics, the heat work of a minute at each temperature, and a program's target. Generated nights compare those with a plain kiln that shares no code with the real one. A piece's limit is proved, except that a damp piece under 5 mm is only proved to dry at no more than 375 / mm. That it's held to 75 is only tested.
 
-Counting the minutes that are due by the real clock is proved. It's only tested that the server then plays them, that it does so before each command, that the ones it plays as a power cut are just its downtime, and that a status gives them as `behind` from a failed save until they're saved, and at no other time.
+The rest is only tested too: that cooling segments make no difference to the heating, the segment and the hold that a status gives for them, the reported length of a cut, setting elements and reporting weak ones, reading each request and doing what it names, writing replies (with the limits and zones that they name), and that whatever was confirmed or shown, such as a correction, survives crashes and a failing disk.
+
+Given the real time, counting the minutes that are due is proved. Reading that time isn't, and setting the real clock back by up to about a minute stops the kiln's clock for that long (see REVIEWS.md). It's only tested that the server plays the minutes that are due, by itself and before each command, that it plays just its downtime as a power cut, and that a status gives `behind` just while they've failed to save.
