@@ -30,3 +30,23 @@ Each of these follows README.md or NOTES.md, but could hurt a user.
 6. **A hung save hides a ruined load.** At `--speed 600`, 30 s into a cut and a 40 s save, the status had `minute=603 outcome=matured` and no `behind`. By then the load had chilled.
 7. **Setting the clock back while the server is down hides the cut.** Five hours down near the peak, with the clock set back four, gave `last_cut=60 decision=resumed`. Five hours chills that load.
 8. **Anyone who can connect can `STOP` a firing,** which can't be undone.
+
+## 2027-01-07, a second look at the same code (14d5ada)
+No new bug was found. The small step back of the real clock, above, is still unfixed and wasn't tried again.
+
+### What was tried
+All of it ran on the built program.
+- **Upgrades and going back.** 180 kilns that three later versions saved (6adb09d, f9552a2 and 9fd5a9f), many of them mid-firing or mid-cut, went on just as they did in those versions, apart from the fields that a ticket changed. Those versions refused a corrected load that they couldn't read, and lost none of it.
+- **Real time.** At `--speed 3600`, with four callers and 80 kills and shutdowns, the kiln's clock ended within a kiln minute of the real one, and no minute that had been shown was taken back. A shutdown that waited for half a line added nothing to the cut.
+- **Long use.** Over 1,280,000 saved commands, the data stayed near 5 MB or less and the memory under 7 MB. The restart took 6 ms, and gave the same status.
+- **Sound elements.** None of 9,184 single-segment programs within the limit was refused. In about 7,500 cuts of 1 to 2,000 minutes across eight programs, every load matured unless it had chilled, and both the forecast and the decision said so.
+- **Callers.** Each command as a first line, a byte at a time. Batches from a caller that hangs up at once, or with a blank line in them. A flood of 200,000 polls, 200 monitors on the longest program, a full listener, and 15 real minutes of silence.
+- **The data folder.** One that holds other people's files left them alone. Saves that failed for a while were caught up with.
+
+### For the owner to decide
+These are in addition to the eight above. Each could hurt a user, though the rules allow it. "The usual start" is `PIECE 6 damp` and `FIRE 60:120:30 150:1120:0 60:1220:40`.
+1. **Restarting a server that can't save can ruin the load, where waiting wouldn't.** At `--speed 3600`, after the usual start and `ADVANCE 600`, saves were made to fail until the status had `power=on outcome=matured behind=300`. Mending the disk gave `outcome=matured work=100,100,100`. A clean shutdown and a start instead gave `outcome=chilled last_cut=310 decision=abandoned`, since the unsaved minutes became a cut. The shutdown exited with 0. Restarting is a natural answer to `behind`, and README.md doesn't warn against it.
+2. **A cooling hold at 650 °C or below can overfire a low firing unseen.** After `PIECE 6 dry`, `CHECK 100:700:0 9999:651:1440` is `ERR cannot_finish outcome=overfired`. One degree lower, `FIRE 100:700:0 9999:650:1440` is taken, and ends with `work=100,100,100 outcome=matured`. By the same curve, that hold adds about 14 times the target. README.md's account of what heat work leaves out names only the free fall.
+3. **A load is given up as `stalled` even when it's nearly done.** The usual start, `ADVANCE 300`, `ELEMENT top 60` and `ADVANCE 2236` end with `work=98,166,166 outcome=stalled`. The top zone was steady at 1135 °C, and about 20 minutes from maturing, after a firing of 42 hours. The status did forecast it, but no command extends the twelve hours.
+4. **A piece whose line was refused can be fired unprotected, and can't be added afterward.** Sent together, `PIECE 6 dry`, `PIECE 60 Damp` and `FIRE 150:1220:20` give `OK`, `ERR bad_arguments` and `OK`. The thick piece is then dried at 25 times its limit, `PIECE 60 damp` is `ERR in_use`, and the load ends `matured` with no warning. Someone who pastes a list has to read every reply before sending `FIRE`.
+5. **A server that's frozen, as on a sleeping laptop, counts as having power.** At `--speed 3600`, after the usual start and `ADVANCE 500`, the process was paused for six seconds. The first status afterward was 360 minutes old, with no `behind`. A second later the load was `matured`, with no `last_cut`. The same time with the server down would be a cut that chills it.
