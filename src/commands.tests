@@ -380,6 +380,25 @@ test "heating that would stall is refused as that, even if the cooling would ove
   expect kiln.send("CHECK {heat} 9999:1210:120") == "ERR cannot_finish outcome=stalled"
 }
 
+test "cooling at 650 degrees or below is refused if it would overfire the load" {
+  var kiln = Kiln()
+  kiln.send_all(["PIECE 6 dry"])
+  program = each("100:700:0 9999:650:1440", "100:700:0 9999:650:100", "100:600:0 30:300:0")
+  expect kiln.send("{each("CHECK", "FIRE")} {program}") == "ERR cannot_finish outcome=overfired"
+  expect kiln.send("CHECK 100:1220:20 9999:650:1440") == "OK ends_at=2386 opens_at=3334"
+}
+
+test "low cooling that stops short of overfiring is taken, and isn't shown as heat work" {
+  var kiln = Kiln()
+  kiln.send_all(["PIECE 6 dry"])
+  expect kiln.send("FIRE 100:700:0 9999:650:90") == "OK ends_at=523 opens_at=1471"
+  kiln.send_all(["ADVANCE 4000"])
+  expect kiln.show(["state", "work", "outcome"]) == "state=cooled work=100,100,100 outcome=matured"
+
+  kiln = thick_kiln()
+  expect kiln.send("CHECK 60:600:10 75:300:0") == "OK ends_at=848 opens_at=1538"
+}
+
 test "a thick load is held and cooled slowly after it matures" {
   var kiln = kiln_cooling_at(1_250)
   expect kiln.send("STATUS")
