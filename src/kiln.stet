@@ -165,6 +165,9 @@ pub fn Kiln.check_program(self, program: Program) -> Forecast {
     (fails :too_fast(_)) == not program.suits(@pieces)
   }
 
+  // No program is accepted that would overfire the load, at any temperature.
+  claim if succeeds { not model.of(Firing(program), @chamber).will_overfire() }
+
   if @firing is not none { fail Refusal.in_use }
   if @pieces.is_empty() { fail Refusal.empty }
   if program.find_too_fast(@pieces) is some(fault) { fail Refusal.too_fast(fault) }
@@ -176,11 +179,11 @@ pub fn Kiln.check_program(self, program: Program) -> Forecast {
 
 pub fn Kiln.fire(edit self, program: Program) -> Forecast {
   // A waiting load is fired by just the programs that suit it and will mature it, and whose
-  // cooling won't have to be given up to prevent overfiring.
+  // cooling won't overfire it or have to be given up to prevent that.
   spec is_ready = old (@firing is none and @pieces.size > 0 and @has_power())
   spec start = model.of(Firing(program), old @chamber)
-  claim succeeds
-    == (is_ready and program.suits(@pieces) and start.will_mature() and not start.will_withhold())
+  spec will_finish = start.will_mature() and not start.will_withhold() and not start.will_overfire()
+  claim succeeds == (is_ready and program.suits(@pieces) and will_finish)
   claim if succeeds {
     @model() == start and result.comes_true_of(start, @pieces)
   } else {

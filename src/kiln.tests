@@ -55,7 +55,7 @@ fn Watcher.new(load: Load, descents: [Descent] = []) -> Watcher {
   }
 
   // A program that would overfire the load as it cools is refused, so try it with less cooling.
-  while PlainKiln(segments).will_withhold() {
+  while PlainKiln(segments).will_overfire() {
     expect kiln.fire(program_of(segments)) fails :cannot_finish(:overfired)
     _ = segments.remove(3)
   }
@@ -233,6 +233,36 @@ test "no night harms a load that has cooling segments, or makes the controller l
   }
 
   watcher.finish()
+}
+
+type LowPeak = Int where 100 <= it <= 760
+type Dip = Int where 1 <= it <= 39
+type Sound = Int where 50 <= it <= 100
+
+// Only the cooling that's near the peak does much work, so these segments stay close to it.
+test "a low firing is refused just when its cooling would overfire it" (
+  peak: LowPeak,
+  final_hold: Hold,
+  descents: [(Fall, Dip, Hold); 2],
+  strengths: [Sound; 3],
+) {
+  var segments: List<(Int, Int, Int)> = [(100, peak, final_hold)]
+  for (rate, dip, hold) in descents {
+    segments.push((min(rate, 300), segments[segments.size - 1].1 - dip, hold))
+  }
+
+  var kiln = Kiln(), plain = PlainKiln(segments)
+  kiln.add_piece(Piece { thickness: 5, moisture: :dry })
+  for zone in Zone.all {
+    kiln.set_strength(zone, strengths[Int(zone)])
+    plain.strengths[Int(zone)] = strengths[Int(zone)]
+  }
+
+  if plain.will_overfire() {
+    expect kiln.fire(program_of(segments)) fails :cannot_finish(:overfired)
+  } else {
+    _ = kiln.fire(program_of(segments))
+  }
 }
 
 // The plain kiln's night goes on as it was, and the watcher judges the rest by the new limits.

@@ -127,6 +127,30 @@ pub spec fn Model.withholds_within(self, minutes: Int) -> Bool {
   any minute in 0..minutes { @after(minute, has_power: true).withholds() }
 }
 
+// Given the same, a zone will get twice its heat work, counting the cooling at every temperature.
+pub spec fn Model.will_overfire(self) -> Bool {
+  any wait: Wait { @overfires_within(wait.minutes) }
+}
+
+pub spec fn Model.overfires_within(self, minutes: Int) -> Bool {
+  progress = @progress else return false
+  any zone: Zone { @full_work(zone, minutes) >= 2 * progress.needed }
+}
+
+// A zone's heat work after these minutes with power. It's that of every minute of the heating, and
+// of every later one in which the zone's element slows its fall, however cool that leaves it.
+pub spec fn Model.full_work(self, zone: Zone, minutes: Int) -> Int {
+  if minutes <= 0 {
+    return if @progress is some(progress) { progress.work[Int(zone)] } else { 0 }
+  }
+
+  before = @after(minutes - 1, has_power: true)
+  after = @after(minutes, has_power: true).chamber
+  counts = before.is_heating() or is_slowed(before.chamber, after, zone)
+  @full_work(zone, minutes - 1)
+    + if counts { heat_work.per_minute(after.temperatures[Int(zone)]) } else { 0 }
+}
+
 spec fn Progress.heated(self, before: Chamber) -> Model {
   [top, middle, bottom] = before.temperatures
   setpoints: Temperatures = [
@@ -228,8 +252,12 @@ spec fn floor_of(segment: Segment, temperature: Temperature) -> Temperature {
 // A zone gains heat work if its element slows its fall and leaves it above 650 degrees.
 spec fn cooling_work(before: Chamber, after: Chamber, zone: Zone) -> Int {
   temperature = after.temperatures[Int(zone)]
-  is_slowed = temperature > driven(before, [room; 3]).temperatures[Int(zone)]
-  if is_slowed and temperature > 650 * degree { heat_work.per_minute(temperature) } else { 0 }
+  counts = is_slowed(before, after, zone) and temperature > 650 * degree
+  if counts { heat_work.per_minute(temperature) } else { 0 }
+}
+
+spec fn is_slowed(before: Chamber, after: Chamber, zone: Zone) -> Bool {
+  after.temperatures[Int(zone)] > driven(before, [room; 3]).temperatures[Int(zone)]
 }
 
 // Slowing this zone's fall would add to its heat work, and leave that at twice the target or more.

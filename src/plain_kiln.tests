@@ -9,6 +9,7 @@ pub data PlainKiln {
   temperatures: [Int; 3] = [20 * 60; 3],
   strengths: [Int; 3] = [100; 3],
   work: [i128; 3] = [0; 3],
+  low_work: [i128; 3] = [0; 3],  // from slowed falls that end at 650 degrees or below
   index: Int = 0,
   held: Int = 0,
   minutes_stuck: Int = 0,
@@ -69,10 +70,13 @@ pub fn PlainKiln.outcome_with_power(self) -> Text {
   }
 }
 
-pub fn PlainKiln.will_withhold(self) -> Bool {
+// Whether the cooling would bring a zone to twice its heat work, at any temperature.
+pub fn PlainKiln.will_overfire(self) -> Bool {
   var continued = copy self
   while not continued.is_over { continued.pass_minute(has_power: true) }
-  continued.has_withheld
+  continued.has_withheld or any zone in 0..3 {
+    continued.work[zone] + continued.low_work[zone] >= 2 * @needed
+  }
 }
 
 // Whether heating is still to come that could go over the limit for some whole degree.
@@ -132,6 +136,8 @@ fn PlainKiln.cool(edit self) {
         boost = 0
         @has_withheld = true
       }
+    } else if boost > 0 {
+      @low_work[zone] += work_at(slowed)
     }
 
     @temperatures[zone] += boost - @loss(zone)
