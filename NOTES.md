@@ -17,8 +17,9 @@
 10. A status that's out of date because saving failed says so, and by how much.
 11. A zone that has been at risk of cracking is named in every status until the load is taken out.
 12. In a cooling segment with power, no zone falls faster than its rate, unless its element is too weak or is off to prevent overfiring.
-13. Cooling never makes a zone hotter, brings it to twice its heat work, or changes an outcome.
+13. Cooling never makes a zone hotter, brings its `work` to twice the target, or changes an outcome.
 14. A correction changes only the piece that it names, and never the number of pieces. Once confirmed, it's still there after a crash.
+15. No program is accepted whose cooling segments are forecast to overfire the load, at any temperature.
 
 ## Other rules
 - There's one kiln, which all callers share, in a room at 20 °C.
@@ -36,6 +37,7 @@
 - In a cooling segment, each element keeps its zone from falling faster than the rate or below the segment's temperature, as far as it can. A zone that's already below is kept where it is, and the zones don't wait for each other.
 - A minute counts toward a cooling hold if it has power and begins with every zone at that temperature or up to 15 °C below. After a minute with power, the segment ends if no zone is above its temperature, and either the hold is served or a zone is more than 15 °C below. At most one segment ends in a minute.
 - An element stays off for any minute of cooling whose heat work would leave its zone with twice the target or more. So an overfired zone falls freely to 650 °C. `FIRE` is refused as `overfired` if it's forecast to need that, but it's no reason to abandon a load after a cut.
+- `FIRE` and `CHECK` also refuse a program as `overfired` if a zone is forecast to reach twice its target, counting the minutes in which its element slows its fall and leaves it at 650 °C or below. Nothing else counts those minutes. As with any forecast of overfiring, `too_fast` and the heating's own outcome come first, and `no_power` after.
 - A cut that begins during the cooling segments is decided as `cooling`, even if they're stopped during it, and `state` says whether they go on. One that begins during the heating is decided by the heating alone. `STOP` during them keeps the outcome.
 - A zone is at risk of cracking if, between `FIRE` and `OPEN`, it falls faster than the load's `limit` in a minute that it begins above 200 °C and at or below 650 °C, whatever the cause. That refuses nothing. Cooling goes by `limit` at every temperature, and never by `drying_limit`.
 - A load that an older version fired is watched for that risk only from the last minute that it saved.

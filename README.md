@@ -6,8 +6,9 @@ A TCP server that plays a three-zone pottery kiln and its controller, so that a 
 
 `--speed` is the number of kiln minutes in a real one, up to 3600. It's 1 by default, and at 0 only `ADVANCE` moves the clock. The kiln is saved in `--data` (./data by default), and any time for which the server is down counts as a power cut. There's no sign-in, so listen only where every caller is trusted.
 
-It has four limits:
+It has five limits:
 - The numbers weren't measured on a real kiln. A potter should check the heating limits, the heat work curve and the kiln's power and losses before anyone copies them to one.
+- Slow cooling at 650 °C or below counts as heat work only when `FIRE` or `CHECK` judges a program. It isn't in `work`, and no element is kept off for it. So if a cut or an element changes how a low firing goes, its cooling can take it past twice its target, and it's still called `matured`.
 - Setting the real clock back while the server is down hides that much of the cut, so a load that would have chilled may be resumed.
 - A slow save gives no `behind` until it fails. While a save hangs, the status stands still with no warning.
 - A correction doesn't judge the minutes that have already passed again. A zone that was at risk by the wrong details stays in `crack_risk`, and one that has already cooled too fast for the right ones isn't added.
@@ -56,7 +57,7 @@ Each request and each reply is one line. Temperatures are in °C, rates in °C a
 |-|-|
 | `PIECE mm dry\|damp [rate]` | Adds a piece of 1 to 100 mm, up to 500 of them. Its limit is 1500 / mm, at most 300, and a quarter of that below 120 °C if it's damp. `rate` can lower it. The reply has the load's limits below and from 120 °C |
 | `CORRECT number mm dry\|damp [rate]` | Replaces all of a piece's details, at any time until the load is taken out, and replies as `PIECE` does. A piece's number is the `pieces` that `PIECE` gave for it. A firing carries on with its program, and the limits and `crack_risk` go by the new details from then on. It's refused as `too_fast` if the heating could still be too fast for the piece, even after a cut (see NOTES.md). The firing then goes on with the old details, and the piece can be corrected once the heating ends. `STOP` ends it now, but also skips the cooling segments, so it may do more harm if the segment that's named is already finished |
-| `FIRE rate:celsius:hold …` | Starts a program of up to 32 segments. Each is a ramp that ends at 21 to 1300 °C, and a hold of up to 1440 minutes. Each ends hotter than the last, up to the hottest, and any after that are cooling segments, which each end cooler. One of those that ends below 650 °C can't be faster than the load's `limit` |
+| `FIRE rate:celsius:hold …` | Starts a program of up to 32 segments. Each is a ramp that ends at 21 to 1300 °C, and a hold of up to 1440 minutes. Each ends hotter than the last, up to the hottest, and any after that are cooling segments, which each end cooler. One of those that ends below 650 °C can't be faster than the load's `limit`. It's refused as `cannot_finish outcome=overfired` if its cooling segments are forecast to bring a zone to twice its heat work, at any temperature |
 | `CHECK rate:celsius:hold …` | Checks and forecasts a program without starting it |
 | `STATUS` | Describes the kiln |
 | `STOP` | Turns the elements off and ends the firing, which can't then be resumed. In a cooling segment it keeps the outcome |
@@ -83,11 +84,11 @@ A refusal changes nothing, and is `ERR` with one of `bad_arguments`, `full`, `em
 
 ## What's proved
 These hold for the simulated kiln, for every load, program and order of events.
-- **Programs.** `FIRE` and `CHECK` call a program too fast exactly when it heats too fast for one of the pieces, or has a cooling segment that ends below 650 °C and is too fast for one. With power, a waiting load is fired exactly when the program isn't too fast, will mature it and won't need an element kept off to prevent overfiring.
+- **Programs.** `FIRE` and `CHECK` call a program too fast exactly when it heats too fast for one of the pieces, or has a cooling segment that ends below 650 °C and is too fast for one. With power, a waiting load is fired exactly when the program isn't too fast, will mature it, won't need an element kept off to prevent overfiring and won't bring a zone to twice its heat work. That last count has every minute in which an element slows a zone's fall, at any temperature, and `CHECK` accepts no program that fails it.
 - **Corrections.** A correction gives the piece that it names the new details, and changes nothing else in the kiln, nor the number of pieces. A correction to a piece that's there is refused only if the heating could still be too fast for it, even by climbing back after a cut. No other command changes a piece.
 - **Heating.** In no minute does a zone rise by more than any piece's limit, by its details at the time, even while it recovers from a cut. Advancing the clock plays each of its minutes exactly once, and nothing else changes a temperature.
 - **Holds.** A minute of the heating counts once toward the current hold if it has power and begins at that hold's temperature, and otherwise not at all. The program moves to the next heating segment only when all of the hold has been served. A kiln that's being heated is called `holding` when it's at that temperature, and otherwise `ramping`, and no other kiln is called either.
-- **Cooling.** The cooling segments begin as soon as the heating ends, unless it was stopped, and their holds and heat work follow the rules in NOTES.md. While they have power, no zone falls faster than the segment's rate, unless its element is too weak or is off to prevent overfiring. Nor is a zone then put at risk of cracking, unless its element is weak or a correction has made a cooling segment too fast for the load. Cooling never makes a zone hotter, brings it to twice its heat work or changes an outcome.
+- **Cooling.** The cooling segments begin as soon as the heating ends, unless it was stopped, and their holds and heat work follow the rules in NOTES.md. While they have power, no zone falls faster than the segment's rate, unless its element is too weak or is off to prevent overfiring. Nor is a zone then put at risk of cracking, unless its element is weak or a correction has made a cooling segment too fast for the load. Cooling never makes a zone hotter, brings its `work` to twice the target or changes an outcome.
 - **The warning.** A zone is recorded as at risk exactly when a minute between 650 and 200 °C has cooled it too fast for the pieces as they were then described. It stays so until the load is taken out. `crack_risk` is those zones and the ones that are forecast to join them.
 - **Power cuts.** Until the load is taken out, its heat work never falls, its program never goes back a segment or a minute of a hold, and a firing that has ended never restarts. A minute without power uses up none of the program.
 - **The decision.** When the power returns, the heating is resumed exactly when going on would mature it, if the power stays on and the elements stay as they are. The same goes for a restart. The decision is `cooling` exactly when the cut began in a cooling segment. A load that's being heated has never been chilled: once a zone has been to 800 °C, the heating ends in the minute that any zone falls below 573 °C.
@@ -96,7 +97,7 @@ These hold for the simulated kiln, for every load, program and order of events.
 - **Forecasts.** The outcome, the final hold, the end of the firing and the opening time come true to the minute, and just the zones that were forecast are put at risk before then. That supposes no cut, restart or `STOP`, and that the elements and pieces stay as they are.
 - **Saves.** No command, tick of the clock or restart can save a firing that's been set back, drop a piece or forget a risk without unloading the kiln, unload a latched kiln or set the clock back. A save that changes a piece changes no other, nor the firing or the clock. Those rules are also checked on every save. The saved temperatures and progress are just what the minutes on the clock have made of them.
 
-Each minute of a firing is proved to follow the rules in src/model.stet, which are written separately from the controller, and "would mature" means by those rules. So the proofs can't tell whether the rules suit real clay (see NOTES.md). In particular, "heat work" is only what the controller counts. That leaves out a zone's free fall after the heating ends, which can take a matured load past twice its target.
+Each minute of a firing is proved to follow the rules in src/model.stet, which are written separately from the controller, and "would mature" means by those rules. So the proofs can't tell whether the rules suit real clay (see NOTES.md). In particular, "heat work" is only what the controller counts. That leaves out a zone's free fall after the heating ends, and once a program has been accepted, its slow cooling at 650 °C or below. Either can take a matured load past twice its target.
 
 The proofs take three things as given, which are only tested: the kiln's physics, the heat work of a minute at each temperature, and a program's target. Generated nights compare those with a plain kiln that shares no code with the real one. A piece's limit is proved, except that a damp piece under 5 mm is only proved to dry at no more than 375 / mm. That it's held to 75 is only tested.
 

@@ -516,9 +516,9 @@ test "a cut that begins in the cooling is decided as that even after a stop" {
 test "the lid is latched through a cooling hold in a cool kiln, whose minutes are then kept" {
   var kiln = thick_kiln()
 
-  // It climbs for 25 minutes, and the middle takes 12 to lose a degree.
-  expect kiln.send("FIRE 60:45:0 60:44:30") == "OK ends_at=67 opens_at=67"
-  kiln.send_all(["ADVANCE 66"])
+  // It climbs for 25 minutes and holds for 60, and the middle takes 12 to lose a degree.
+  expect kiln.send("FIRE 60:45:60 60:44:30") == "OK ends_at=127 opens_at=127"
+  kiln.send_all(["ADVANCE 126"])
   expect kiln.send("OPEN") == "ERR latched"
   kiln.send_all(["ADVANCE 100"])
   expect kiln.show(["state", "segment", "held"]) == "state=cooled segment=2/2 held=30"

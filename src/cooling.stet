@@ -36,6 +36,13 @@ pub fn Brake.new(segment: Segment, chamber: Chamber, zone: Zone) -> Brake {
   Brake { setpoint, work: if does_work { heat_work.per_minute(slowed) } else { 0 } }
 }
 
+// The heat work that a Brake leaves out, since its zone ended the minute at 650 degrees or below.
+pub fn uncounted_work(before: Chamber, after: Chamber, zone: Zone) -> Work {
+  temperature = after.temperatures[Int(zone)]
+  does_work = temperature <= brittle_from and temperature > before.next_temperature(zone, room)
+  if does_work { heat_work.per_minute(temperature) } else { 0 }
+}
+
 // Counts a minute with power, and ends the current segment if it's time to.
 pub fn Cooling.count_minute(edit self, segments: [Segment], before: Chamber, after: Chamber) {
   require @index < segments.size

@@ -265,8 +265,13 @@ fn Firing.brake(self, chamber: Chamber, zone: Zone) -> Brake {
 
   progress = @cooling else panic("the firing is cooling")
   brake = Brake(@program.cooling[progress.index], chamber, zone)
-  overfires = brake.work > 0 and (@work[Int(zone)] + brake.work) / overfired_factor >= @ideal.work
+  overfires = brake.work > 0 and @is_overfired_by(zone, brake.work)
   if overfires { Brake { setpoint: room, work: 0, is_withheld: true } } else { brake }
+}
+
+// Whether this much more heat work would leave the zone with twice the target or more.
+pub fn Firing.is_overfired_by(self, zone: Zone, extra: Work) -> Bool {
+  (@work[Int(zone)] + extra) / overfired_factor >= @ideal.work
 }
 
 pub fn Firing.stop(edit self) {

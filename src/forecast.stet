@@ -2,9 +2,11 @@
 // they are now.
 import ./chamber { Chamber, Zone, elements_off }
 import ./clay { Piece }
+import ./cooling { uncounted_work }
 import ./crack_risk { AtRisk, no_risk }
 import ./firing { Ending, Firing }
-import ./model { Model, end_decides_withholding, ending_decides }
+import ./heat_work { Work }
+import ./model { Model, end_decides_overfiring, end_decides_withholding, ending_decides }
 import ./units { Minutes, degree, max_celsius }
 
 pub data Forecast {
@@ -113,4 +115,36 @@ pub fn of(firing_now: Firing, chamber_now: Chamber, pieces: [Piece]) -> Forecast
     at_risk,
     withholds,
   }
+}
+
+// Whether a zone will get twice its heat work, if the cooling counts at every temperature. This is
+// kept out of a Forecast, since a status has no use for it.
+pub fn overfires(firing_now: Firing, chamber_now: Chamber) -> Bool {
+  spec start = model.of(firing_now, chamber_now)
+  claim result == start.will_overfire()
+
+  var firing = copy firing_now, chamber = chamber_now, uncounted: [Work; 3] = [0; 3]
+  spec var minutes = 0
+  while firing.is_running() {
+    invariant minutes >= 0 and model.of(firing, chamber) == start.after(minutes, true)
+    invariant firing.ideal == firing_now.ideal
+    invariant every zone: Zone {
+      firing.work[Int(zone)] + uncounted[Int(zone)] == start.full_work(zone, minutes)
+    }
+
+    if firing.is_heating() {
+      firing.heat(edit chamber)
+    } else {
+      before = chamber
+      _ = firing.cool(edit chamber)
+      uncounted[0] += uncounted_work(before, chamber, :top)
+      uncounted[1] += uncounted_work(before, chamber, :middle)
+      uncounted[2] += uncounted_work(before, chamber, :bottom)
+    }
+
+    spec minutes += 1
+  }
+
+  proof end_decides_overfiring(start, minutes)
+  Zone.all.any(zone => firing.is_overfired_by(zone, uncounted[Int(zone)]))
 }

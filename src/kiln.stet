@@ -173,7 +173,8 @@ pub fn Kiln.check_program(self, program: Program) -> Forecast {
   if program.find_too_fast(@pieces) is some(fault) { fail Refusal.too_fast(fault) }
   expected = forecast.of(Firing(program), @chamber, @pieces)
   if expected.ending is not :matured { fail Refusal.cannot_finish(expected.ending) }
-  if expected.withholds { fail Refusal.cannot_finish(:overfired) }
+  overfires = expected.withholds or forecast.overfires(Firing(program), @chamber)
+  if overfires { fail Refusal.cannot_finish(:overfired) }
   expected
 }
 

@@ -413,6 +413,38 @@ pub proof fn end_decides_withholding(start: Model, minutes: Int) {
   }
 }
 
+// Heat work never falls, and none is added once the firing has ended.
+proof fn work_builds_up(start: Model, from: Int, until: Int) {
+  require 0 <= from <= until
+  decreases until - from
+
+  claim every zone: Zone { start.full_work(zone, from) <= start.full_work(zone, until) }
+  claim if not start.after(from, true).is_firing() {
+    every zone: Zone { start.full_work(zone, from) == start.full_work(zone, until) }
+  }
+
+  if from < until {
+    work_builds_up(start, from, until - 1)
+    if not start.after(from, true).is_firing() { stays_ended(start, from, until - 1) }
+  }
+}
+
+pub proof fn end_decides_overfiring(start: Model, minutes: Int) {
+  require minutes >= 0, not start.after(minutes, true).is_firing()
+
+  claim start.will_overfire() == start.overfires_within(minutes)
+
+  prove every wait: Wait {
+    if start.overfires_within(wait.minutes) { start.overfires_within(minutes) }
+  } by {
+    if wait.minutes <= minutes {
+      work_builds_up(start, max(wait.minutes, 0), minutes)
+    } else {
+      work_builds_up(start, minutes, wait.minutes)
+    }
+  }
+}
+
 // Once a minute has left the kiln cold and unheated, nothing more happens in it.
 pub proof fn stays_idle(start: Model, has_power: Bool, pieces: [Piece], from: Int, until: Int) {
   require 1 <= from <= until
