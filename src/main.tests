@@ -239,6 +239,25 @@ test "the minutes before a shutdown aren't counted as downtime" {
   })
 }
 
+// ## Setting the real clock back
+
+fn number_in_status(name: Str, connection: Str = "monitor") -> Int {
+  show([name], connection).cut('=').1?.to_int() else panic("the status has no {name}")
+}
+
+test "a cut still chills the load if the real clock is set back during it" {
+  with_server_at(600, () => {
+    fire_for(600)
+    expect send("CUT") == "OK"
+    wait(2s)
+    move_clock(-1s * each(30, 1, 5, 59, 120, 3_600))
+    wait(28s)
+    expect send("RESTORE") == "OK decision=abandoned"
+    expect show(["outcome"]) == "outcome=chilled"
+    expect 279 <= number_in_status("last_cut") <= 305
+  })
+}
+
 // ## Cooling
 
 const fire_gently = "FIRE 60:1100:0 60:1220:20 9999:1160:30 83:760:0 9999:650:0 75:300:0"
