@@ -258,6 +258,49 @@ test "a cut still chills the load if the real clock is set back during it" {
   })
 }
 
+type Seconds = Int where 0 <= it <= 20
+
+table Saving | fault: scenarios.DiskFault {
+  works      | :ok
+  refused    | :full
+  hangs      | :slow(40s)
+}
+
+// In each event the machine runs, and may sleep, before its clock is set back.
+test "a step back costs at most a minute and two seconds, however saves are going" (
+  events: [(Saving, Seconds, Span, Span); 2],
+  is_restarted: Bool,
+) {
+  set_time_limit(120s)
+  (speed, unit) = each((600, 1s), (600, 1m), (6, 200ms))
+  with_server_at(speed, () => {
+    started = Clock.monotonic()
+    var unseen = 0s
+    for (saving, running, sleeping, step) in events {
+      set_disk_fault(saving.fault, optional: true)
+      move_clock(1s * sleeping)
+      unseen += 1s * sleeping
+      wait(2s + 1s * running)
+      move_clock(unit * -step)
+      wait(2s)
+    }
+
+    set_disk_fault(:ok)
+    wait(42s)
+    if is_restarted {
+      power_loss()
+      move_clock(10m)
+      unseen += 10m
+      start([])
+    }
+
+    expect send("CUT") == "OK"
+    passed = (Clock.monotonic() - started + unseen).ms() * speed / 60_000
+    allowed = events.size * (1 + speed * 2 / 60)
+    expect passed - allowed <= number_in_status("minute") <= passed + 1
+  })
+}
+
 // ## Cooling
 
 const fire_gently = "FIRE 60:1100:0 60:1220:20 9999:1160:30 83:760:0 9999:650:0 75:300:0"
