@@ -53,6 +53,6 @@
 - Downtime runs from the last minute that was saved, and the server trusts the real clock for its length. A clean shutdown saves every minute first, if it can.
 - Every restart is a power cut, however short, and is played at the speed that the server had before. It's decided like any other cut, even when an element is weak just then. It doesn't end a cut that a caller began. Part of a minute is carried over it, unless the speed changes.
 - A start that can't listen, or can't save, exits with 1. It isn't a restart, so the downtime goes on at the old speed.
-- If the real clock is set back, the kiln's clock goes on from where it was. If it's set forward, the kiln plays the extra time.
+- If the real clock is set back while the server runs, the kiln's clock goes on from where it was, even while saves fail or hang. A step of any size costs at most one kiln minute plus two real seconds. If the clock is set forward, the kiln plays the extra time. It's read every second, and steps within the same second count as one.
 - An empty line is an `unknown_command`. A line that's cut off, or takes over 30 seconds to arrive, isn't run, and the connection is closed.
 - A repeated `CUT` or `RESTORE` changes nothing. The lid and `STOP` work without power.

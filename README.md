@@ -9,7 +9,7 @@ A TCP server that plays a three-zone pottery kiln and its controller, so that a 
 It has five limits:
 - The numbers weren't measured on a real kiln. A potter should check the heating limits, the heat work curve and the kiln's power and losses before anyone copies them to one.
 - Slow cooling at 650 °C or below counts as heat work only when `FIRE` or `CHECK` judges a program. It isn't in `work`, and no element is kept off for it. So if a cut or an element changes how a low firing goes, its cooling can take it past twice its target, and it's still called `matured`.
-- Setting the real clock back while the server is down hides that much of the cut, so a load that would have chilled may be resumed.
+- Setting the real clock back while the server is down hides that much of the cut, so a load that would have chilled may be resumed. So does a step back that the server went down without saving.
 - A slow save gives no `behind` until it fails. While a save hangs, the status stands still with no warning.
 - A correction doesn't judge the minutes that have already passed again. A zone that was at risk by the wrong details stays in `crack_risk`, and one that has already cooled too fast for the right ones isn't added.
 
@@ -103,4 +103,4 @@ The proofs take three things as given, which are only tested: the kiln's physics
 
 The rest is only tested too: that cooling segments make no difference to the heating, the segment and the hold that a status gives for them, the reported length of a cut, setting elements and reporting weak ones, reading each request and doing what it names, writing replies (with the limits and zones that they name), and that whatever was confirmed or shown, such as a correction, survives crashes and a failing disk.
 
-Given the real time, counting the minutes that are due is proved. Reading that time isn't, and setting the real clock back by up to about a minute stops the kiln's clock for that long (see REVIEWS.md). It's only tested that the server plays the minutes that are due, by itself and before each command, that it plays just its downtime as a power cut, and that a status gives `behind` just while they've failed to save.
+Given the real time, counting the minutes that are due is proved. Reading that time, and making up for a clock that's set back, are only tested. It's also only tested that the server plays the minutes that are due, by itself and before each command, that it plays just its downtime as a power cut, and that a status gives `behind` just while they've failed to save.

@@ -8,6 +8,7 @@ import tasks
 import server/listener
 import server/saved_state
 import ./pace { Speed }
+import ./real_clock { ClockWatch, RealClock }
 import ./state { database }
 import ./talk
 import ./timekeeper { FailedSaves, LastFailure }
@@ -46,7 +47,9 @@ fn main() {
   system.private_file_modes()
   options = cli.read<Options>("kiln")
   folder: Path = options.data?.path() else "data"
-  with saved_state.Store = database.open_in(folder), FailedSaves = LastFailure {} {
+  with saved_state.Store = database.open_in(folder),
+      FailedSaves = LastFailure {},
+      RealClock = ClockWatch {} {
     database.upkeep().run(() => serve(options))
   }
 }

@@ -1,43 +1,56 @@
 // Ties the kiln's clock to the real one.
+import ./real_clock { Reading }
 import ./units { Minutes }
 
 // Kiln minutes for each real minute. At 0, only ADVANCE moves the kiln's clock.
 pub type Speed = Int where 0 <= it <= 3_600
 
-pub data Pace { speed: Speed = 0, played_until: Moment = Moment.epoch() }
+pub data Pace {
+  speed: Speed = 0,
+  played_until: Moment = Moment.epoch(),  // This is a Reading's steady time.
+  set_back: Duration = 0s,
+}
+
+// A server's steady time starts from the real clock. If that was set back while the server was
+// down, the kiln goes on from there and doesn't wait for it.
+pub fn Pace.restart(edit self, now: Moment) {
+  @played_until = min(@played_until - @set_back, now)
+  @set_back = 0s
+}
 
 // Returns the whole kiln minutes that have passed, and counts them as played.
-pub fn Pace.take_due(edit self, now: Moment) -> Minutes {
+pub fn Pace.take_due(edit self, now: Reading) -> Minutes {
   claim @speed == old @speed and (@speed > 0 or result == 0)
 
   // No minute is played early, twice or not at all: less than one is left over for next time.
   claim if @speed > 0 {
     length = 60_000_000 / @speed
-    @played_until.micros() == min(old @played_until, now).micros() + result * length
-      and 0 <= now.micros() - @played_until.micros() < length
+    @played_until.micros() == (old @played_until).micros() + result * length
+      and now.steady.micros() - @played_until.micros() < length
+      and (result == 0 or @played_until <= now.steady)
   }
 
   if @speed == 0 { return 0 }
 
-  // If the real clock is set back, the kiln goes on from there and doesn't wait for it.
-  if now < @played_until { @played_until = now }
+  // This is saved for the next start, which has only the real clock to measure its downtime by.
+  @set_back = max(@set_back, now.set_back)
 
   kiln_minute = 1m / @speed
-  due = (now - @played_until).micros() / kiln_minute.micros()
+  due = max(now.steady - @played_until, 0s).micros() / kiln_minute.micros()
   @played_until += kiln_minute * due
   due
 }
 
 // Returns what take_due would, and leaves the minutes unplayed.
-pub fn Pace.due(self, now: Moment) -> Minutes {
-  spec elapsed = max(now.micros() - @played_until.micros(), 0)
+pub fn Pace.due(self, now: Reading) -> Minutes {
+  spec elapsed = max(now.steady.micros() - @played_until.micros(), 0)
   claim result == if @speed == 0 { 0 } else { elapsed / (60_000_000 / @speed) }
 
   var updated = self
   updated.take_due(now)
 }
 
-pub fn Pace.needs_update(self, now: Moment) -> Bool {
+pub fn Pace.needs_update(self, now: Reading) -> Bool {
   var updated = self
   _ = updated.take_due(now)
   updated != self

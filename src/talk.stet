@@ -6,6 +6,7 @@ import server/listener
 import server/rules
 import ./commands
 import ./protocol
+import ./real_clock
 import ./refusal { Refusal }
 import ./state { database }
 import ./timekeeper { FailedSaves }
@@ -43,7 +44,7 @@ fn respond(line: [u8]) -> Text {
   match protocol.parse(line) {
     :query(query) => {
       saved = database.state()
-      commands.answer(saved.kiln, query, FailedSaves.minutes_behind(saved.pace, Clock.now()))
+      commands.answer(saved.kiln, query, FailedSaves.minutes_behind(saved.pace, real_clock.read()))
     }
     :command(command) => {
       // The minutes that have already passed belong to the kiln as it was before the command.

@@ -3,6 +3,7 @@ import tasks
 import server/rules
 import ./kiln { Kiln }
 import ./pace { Pace, Speed }
+import ./real_clock { Reading }
 import ./state { database }
 import ./units { Minutes }
 
@@ -16,17 +17,19 @@ pub data LastFailure { stuck_at: Pace? = none }
 pub fn LastFailure.note(edit self, saved: Pace) { @stuck_at = saved }
 
 // How far the saved kiln is behind the real clock, or 0 if it's only waiting for the next save.
-pub fn LastFailure.minutes_behind(self, saved: Pace, now: Moment) -> Minutes {
+pub fn LastFailure.minutes_behind(self, saved: Pace, now: Reading) -> Minutes {
   if @stuck_at == saved { saved.due(now) } else { 0 }
 }
 
 // The time for which the server was down is played as a power cut, at the speed that it had then.
 pub fn resume(speed: Speed) {
-  database.change(rules.no_caller(), (state, tx) => {
-    play_downtime(edit state.kiln, state.pace.take_due(tx.now))
+  now = real_clock.read()
+  database.change(rules.no_caller(), (state, _) => {
+    state.pace.restart(now.steady)
+    play_downtime(edit state.kiln, state.pace.take_due(now))
 
     // Part of a minute is carried over, or frequent restarts would stop the kiln's clock.
-    if speed != state.pace.speed { state.pace = Pace { speed, played_until: tx.now } }
+    if speed != state.pace.speed { state.pace = Pace { speed, played_until: now.steady } }
   })
 }
 
@@ -55,9 +58,11 @@ pub fn catch_up() {
   // Whoever asked for the save, its failure is noted.
   claim fails == (FailedSaves.note called)
 
-  if not database.state().pace.needs_update(Clock.now()) { return }
-  database.change(rules.no_caller(), (state, tx) => {
-    state.kiln.advance(state.pace.take_due(tx.now))
+  // A change's own time won't do, since it stands still through a small step back.
+  now = real_clock.read()
+  if not database.state().pace.needs_update(now) { return }
+  database.change(rules.no_caller(), (state, _) => {
+    state.kiln.advance(state.pace.take_due(now))
   }) catch e {
     FailedSaves.note(database.state().pace)
     fail e
@@ -65,7 +70,15 @@ pub fn catch_up() {
 }
 
 pub fn keep_time() {
-  while tasks.sleep(1s) is :woke { tick() }
+  // The clock is read even while a save hangs, or a step forward could hide a step back.
+  tasks.all(
+    () => {
+      while tasks.sleep(1s) is :woke { tick() }
+    },
+    () => {
+      while tasks.sleep(1s) is :woke { _ = real_clock.read() }
+    },
+  )
 
   // The next start plays any minutes that are left as a power cut.
   as_cleanup(() => tick())
