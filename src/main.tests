@@ -242,7 +242,7 @@ test "the minutes before a shutdown aren't counted as downtime" {
 // ## Setting the real clock back
 
 fn number_in_status(name: Str, connection: Str = "monitor") -> Int {
-  show([name], connection).cut('=').1?.to_int() else panic("the status has no {name}")
+  show([name], connection).cut('=').1?.to_int() else panic("the status lacks that number")
 }
 
 test "a cut still chills the load if the real clock is set back during it" {
@@ -755,6 +755,64 @@ test "a status lacks just the minutes that it says, however the disk comes and g
 
       warning = if unsaved > 0 { " behind={unsaved}" } else { "" }
       expect send("STATUS") == "{saved.reply_to("STATUS")}{warning}"
+    }
+  })
+}
+
+// ## Falling behind with no failed save
+
+test "a status says how far behind it is while a save hangs" {
+  with_server_at(600, () => {
+    fire_for(600)
+    expect send("CUT") == "OK"
+    set_disk_fault(:slow(40s))
+    wait(30s)
+    expect 295 <= number_in_status("behind") <= 305
+    expect send("STATUS").words().last()?.starts_with("behind=") == true
+
+    set_disk_fault(:ok)
+    wait(15s)
+    expect show(["outcome", "behind"]) == "outcome=chilled"
+  })
+}
+
+// The minute that the real clock has reached, going by a status.
+fn true_minute(status: Str) -> Int {
+  status.words().list().sum(field => match field.cut('=') {
+    ("minute" | "behind", some(number)) => number.to_int() else panic("it's a number")
+    else => 0
+  })
+}
+
+test "the first status after a pause accounts for it, and the kiln had power" {
+  with_server_at(3_600, () => {
+    fire_for(500)
+    if each(true, false) {
+      move_clock(6s)
+    } else {
+      scenarios.main_host().pause(6s)
+      wait(5.9s)
+    }
+
+    expect true_minute(send("STATUS")) >= 860
+    wait(2s)
+    expect show(["outcome", "last_cut", "behind"]) == "outcome=matured"
+  })
+}
+
+test "a status isn't held back while the command that was sent with it is being saved" {
+  with_server_at(600, () => {
+    set_disk_fault(:slow(40s))
+    expect send("STATUS\nCUT").starts_with("OK minute=0 ")
+  })
+}
+
+test "ten minutes of polling a sound server give no warning" {
+  with_server_at(1, () => {
+    fire_for(1)
+    for _ in 0..600 {
+      expect show(["power", "behind"]) == "power=on"
+      wait(0.9s)
     }
   })
 }
