@@ -776,12 +776,10 @@ test "a status says how far behind it is while a save hangs" {
   })
 }
 
-// The minute that the real clock has reached, going by a status.
-fn true_minute(status: Str) -> Int {
-  status.words().list().sum(field => match field.cut('=') {
-    ("minute" | "behind", some(number)) => number.to_int() else panic("it's a number")
-    else => 0
-  })
+// Adds up those of the named fields that the status has.
+fn sum_of(names: [Str], status: Str) -> Int {
+  fields = status.words().filter(field => names.has(field.cut('=').0))
+  fields.sum(field => field.cut('=').1?.to_int() else panic("it's a number"))
 }
 
 test "the first status after a pause accounts for it, and the kiln had power" {
@@ -794,7 +792,7 @@ test "the first status after a pause accounts for it, and the kiln had power" {
       wait(5.9s)
     }
 
-    expect true_minute(send("STATUS")) >= 860
+    expect sum_of(["minute", "behind"], send("STATUS")) >= 860
     wait(2s)
     expect show(["outcome", "last_cut", "behind"]) == "outcome=matured"
   })
@@ -813,6 +811,45 @@ test "ten minutes of polling a sound server give no warning" {
     for _ in 0..600 {
       expect show(["power", "behind"]) == "power=on"
       wait(0.9s)
+    }
+  })
+}
+
+type Delay = running | sleeping | paused | set_back
+
+// A minute is 100 ms here. The test's own clock may be out by one, which the bounds allow for.
+test "whatever delays the kiln, a status that's five seconds overdue says by how much" (
+  events: [(Saving, Delay, Seconds); 5],
+) {
+  set_time_limit(120s)
+  with_server_at(600, () => {
+    started = Clock.monotonic()
+    var unseen = 0s, has_failed = false
+    for (saving, delay, seconds) in events {
+      set_disk_fault(saving.fault, optional: true)
+      if saving is :refused { has_failed = true }
+      span = 1s * seconds
+      match delay {
+        :running => wait(span)
+        :sleeping => {
+          move_clock(span)
+          unseen += span
+        }
+        :paused => {
+          scenarios.main_host().pause(span)
+          wait(span)
+        }
+        :set_back => move_clock(-span)
+      }
+
+      passed = (Clock.monotonic() - started + unseen) / 100ms
+      status = send("STATUS")
+      missing = passed - sum_of(["minute"], status)
+      if sum_of(["behind"], status) > 0 {
+        expect (missing - sum_of(["behind"], status)).abs() <= 1 and (missing >= 50 or has_failed)
+      } else {
+        expect missing <= 51
+      }
     }
   })
 }

@@ -18,6 +18,11 @@ pub fn LastFailure.note(edit self, saved: Pace) { @stuck_at = saved }
 
 // How far the saved kiln is behind the real clock, or 0 if it's only waiting for the next save.
 pub fn LastFailure.minutes_behind(self, saved: Pace, now: Reading) -> Minutes {
+  // It warns just when a save has failed, or the first minute that's missing is five seconds late.
+  spec waited = now.steady.micros() - saved.played_until.micros()
+  spec is_overdue = saved.speed > 0 and waited >= 60_000_000 / saved.speed + 5_000_000
+  claim result == if is_overdue or @stuck_at == saved { saved.due(now) } else { 0 }
+
   if @stuck_at == saved { saved.due(now) } else { 0 }
 }
 
