@@ -14,7 +14,7 @@
 7. What the server has confirmed or shown is still true after a crash.
 8. Only time changes a temperature, and a piece stays in the kiln until the whole load is taken out.
 9. No minute counts toward any hold, and no status says `holding`, unless the kiln has power and is at that hold's temperature.
-10. A status that's out of date because saving failed says so, and by how much.
+10. A status that's five real seconds overdue says so, and by how much. So does one that's out of date because saving failed.
 11. A zone that has been at risk of cracking is named in every status until the load is taken out.
 12. In a cooling segment with power, no zone falls faster than its rate, unless its element is too weak or is off to prevent overfiring.
 13. Cooling never makes a zone hotter, brings its `work` to twice the target, or changes an outcome.
@@ -48,8 +48,10 @@
 - `held` keeps the minutes that were already counted, even if an older version saved them and counted reheating.
 - After a cut in the heating, each zone climbs back at the rate that the program gave for its temperature, without stopping for finished holds.
 - A forecast supposes that the elements stay as they are, and that the power is on from now. The controller always knows each element's strength.
-- A command takes effect after every minute that had passed when it arrived. `STATUS` and `CHECK` go by the last minute that was saved, which is up to a real second behind, or more while saves fail.
-- `behind` begins when the minutes that are due fail to save, whether for a tick of the clock or before a command. The ordinary wait for the next save doesn't give it, nor does a slow save until it fails, and nor does a command that fails to save when no minute is due. It never appears at `--speed 0`, or in any reply but a status.
+- A command takes effect after every minute that had passed when it arrived. `STATUS` and `CHECK` go by the last minute that was saved, which is up to a real second behind, or more while saves fail or hang, or just after the server was paused.
+- A status gives `behind` whenever it leaves out a minute that has been due for five real seconds or more, whatever the cause. It gives it at once when the minutes that are due fail to save, whether for a tick of the clock or before a command. The ordinary wait for the next save doesn't give it, nor does a command that fails to save when no minute is due. It never appears at `--speed 0`, or in any reply but a status.
+- A status is sent as soon as it's made, even in the middle of a batch. If that finds that the caller has hung up, the rest of the batch isn't run.
+- A server that's paused, or whose machine sleeps, counts as having power.
 - Downtime runs from the last minute that was saved, and the server trusts the real clock for its length. A clean shutdown saves every minute first, if it can.
 - Every restart is a power cut, however short, and is played at the speed that the server had before. It's decided like any other cut, even when an element is weak just then. It doesn't end a cut that a caller began. Part of a minute is carried over it, unless the speed changes.
 - A start that can't listen, or can't save, exits with 1. It isn't a restart, so the downtime goes on at the old speed.

@@ -6,11 +6,10 @@ A TCP server that plays a three-zone pottery kiln and its controller, so that a 
 
 `--speed` is the number of kiln minutes in a real one, up to 3600. It's 1 by default, and at 0 only `ADVANCE` moves the clock. The kiln is saved in `--data` (./data by default), and any time for which the server is down counts as a power cut. There's no sign-in, so listen only where every caller is trusted.
 
-It has five limits:
+It has four limits:
 - The numbers weren't measured on a real kiln. A potter should check the heating limits, the heat work curve and the kiln's power and losses before anyone copies them to one.
 - Slow cooling at 650 °C or below counts as heat work only when `FIRE` or `CHECK` judges a program. It isn't in `work`, and no element is kept off for it. So if a cut or an element changes how a low firing goes, its cooling can take it past twice its target, and it's still called `matured`.
 - Setting the real clock back while the server is down hides that much of the cut, so a load that would have chilled may be resumed. So does a step back that the server went down without saving.
-- A slow save gives no `behind` until it fails. While a save hangs, the status stands still with no warning.
 - A correction doesn't judge the minutes that have already passed again. A zone that was at risk by the wrong details stays in `crack_risk`, and one that has already cooled too fast for the right ones isn't added.
 
 ## A night's firing
@@ -78,7 +77,7 @@ In a status, lists go top, middle, bottom, and the fields from `segment` to `dec
 | `ends_at`, `opens_at` | When the firing is expected to end, with its cooling segments, if it hasn't, and when the lid should unlatch |
 | `crack_risk` | The zones that have fallen faster than the load's `limit` between 650 and 200 °C, or are forecast to. It's left out if there are none. `FIRE` and `CHECK` give it too, and it refuses nothing |
 | `last_cut`, `decision` | The length of the last cut that interrupted this firing, if any, and what was decided |
-| `behind` | A warning that the status is out of date, with or without a firing. It comes last, from a failed save of the minutes that are due until they're saved. It's the whole kiln minutes that are due by the real clock and that the status doesn't include, and is left out if that's 0. Every other field describes the last saved minute |
+| `behind` | A warning that the status is out of date, with or without a firing. It comes last, whenever the status leaves out a minute that has been due for five real seconds, as when a save hangs or the server was paused. It also comes from a failed save of the minutes that are due until they're saved. It's the whole kiln minutes that are due by the real clock and that the status doesn't include, and is left out if that's 0. Every other field describes the last saved minute |
 
 A refusal changes nothing, and is `ERR` with one of `bad_arguments`, `full`, `empty`, `no_piece`, `in_use`, `too_fast`, `cannot_finish`, `no_power`, `not_firing`, `latched` or `not_saved`. After `ERR maybe_saved` or no reply, look at the status before you try again. The connection is closed after `unknown_command`, `line_too_long` (over 1,024 bytes), `too_many_connections`, or 15 silent minutes.
 
@@ -103,4 +102,4 @@ The proofs take three things as given, which are only tested: the kiln's physics
 
 The rest is only tested too: that cooling segments make no difference to the heating, the segment and the hold that a status gives for them, the reported length of a cut, setting elements and reporting weak ones, reading each request and doing what it names, writing replies (with the limits and zones that they name), and that whatever was confirmed or shown, such as a correction, survives crashes and a failing disk.
 
-Given the real time, counting the minutes that are due is proved. Reading that time, and making up for a clock that's set back, are only tested. It's also only tested that the server plays the minutes that are due, by itself and before each command, that it plays just its downtime as a power cut, and that a status gives `behind` just while they've failed to save.
+Given the real time, counting the minutes that are due is proved, and so is the number for `behind`, which is 0 unless one of them is five seconds overdue or their save has failed. Reading that time, and making up for a clock that's set back, are only tested. It's also only tested that the server plays the minutes that are due, by itself and before each command, that it plays just its downtime as a power cut, and that a status gives that number and is sent at once.

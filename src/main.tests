@@ -842,8 +842,9 @@ test "whatever delays the kiln, a status that's five seconds overdue says by how
         :set_back => move_clock(-span)
       }
 
-      passed = (Clock.monotonic() - started + unseen) / 100ms
-      status = send("STATUS")
+      // A hung disk can hold up the status itself. This returns 100 ms after it comes.
+      status = write_bytes("monitor", "STATUS\n", 10m).bytes().utf8_lossy()
+      passed = (Clock.monotonic() - 100ms - started + unseen) / 100ms
       missing = passed - sum_of(["minute"], status)
       if sum_of(["behind"], status) > 0 {
         expect (missing - sum_of(["behind"], status)).abs() <= 1 and (missing >= 50 or has_failed)

@@ -5,7 +5,7 @@ import ./forecast { Forecast }
 import ./kiln { Kiln }
 import ./units { Minutes, Temperature, degree }
 
-// `behind` is the minutes that the kiln lacks because saving failed.
+// `behind` is the minutes that the kiln lacks, if it's more than waiting for the next save.
 pub fn describe(kiln: Kiln, behind: Minutes) -> Text {
   var fields: List<Text> = [
     "minute={kiln.minute}",

@@ -24,7 +24,12 @@ pub fn handle_connection(edit connection: listener.Connection) {
   loop {
     connection.mark_idle()
     line = connection.read_line(max_line_size)
-    reply = respond(line) catch e {
+    var is_status = false
+    reply = {
+      request = protocol.parse(line)
+      is_status = request is :query(:status)
+      respond(request)
+    } catch e {
       match e {
         // The client may be speaking another protocol, so its later lines mustn't be run.
         Refusal(:unknown_command) => return connection.send("ERR unknown_command\n")
@@ -37,11 +42,14 @@ pub fn handle_connection(edit connection: listener.Connection) {
     }
 
     connection.send("{reply}\n")
+
+    // Replies are held while more requests are waiting, but a status would go out of date.
+    if is_status { connection.flush() }
   }
 }
 
-fn respond(line: [u8]) -> Text {
-  match protocol.parse(line) {
+fn respond(request: protocol.Request) -> Text {
+  match request {
     :query(query) => {
       saved = database.state()
       commands.answer(saved.kiln, query, FailedSaves.minutes_behind(saved.pace, real_clock.read()))

@@ -7,6 +7,8 @@ import ./real_clock { Reading }
 import ./state { database }
 import ./units { Minutes }
 
+const overdue_after = 5s
+
 // This is kept in memory, since it's needed just when nothing can be saved.
 pub shared port FailedSaves = LastFailure { note, minutes_behind }
 
@@ -23,7 +25,8 @@ pub fn LastFailure.minutes_behind(self, saved: Pace, now: Reading) -> Minutes {
   spec is_overdue = saved.speed > 0 and waited >= 60_000_000 / saved.speed + 5_000_000
   claim result == if is_overdue or @stuck_at == saved { saved.due(now) } else { 0 }
 
-  if @stuck_at == saved { saved.due(now) } else { 0 }
+  is_late = saved.due(Reading { ..now, steady: now.steady - overdue_after }) > 0
+  if is_late or @stuck_at == saved { saved.due(now) } else { 0 }
 }
 
 // The time for which the server was down is played as a power cut, at the speed that it had then.
