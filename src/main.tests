@@ -239,6 +239,34 @@ test "the minutes before a shutdown aren't counted as downtime" {
   })
 }
 
+test "a restart that takes no kiln time keeps the night's cut, and abandons nothing" {
+  with_server(() => {
+    fire_for(300)
+    for request in ["CUT", "ADVANCE 200", "RESTORE", "ELEMENT top 0"] {
+      expect send(request).starts_with("OK")
+    }
+
+    if each(true, false) { power_loss() } else { send_sigterm() }
+    start([])
+    expect send("ELEMENT top 100", "later") == "OK"
+    expect send("STATUS", "later")
+      == "OK minute=500 state=ramping power=on lid=latched pieces=1 zones=275.5,299.6,288.1 "
+        + "elements=100,100,100 weak=none segment=2/3 held=0 work=0,0,0 outcome=matured "
+        + "final_hold=45/40 ends_at=978 opens_at=2131 last_cut=200 decision=resumed"
+  })
+}
+
+test "a restart that takes no kiln time isn't a cut, but a CUT and a RESTORE in one minute are" {
+  with_server(() => {
+    fire_for(300)
+    start([])
+    expect show(["minute", "last_cut", "decision"]) == "minute=300"
+    for request in ["ELEMENT top 0", "CUT"] { expect send(request, "later") == "OK" }
+    expect send("RESTORE", "later") == "OK decision=abandoned"
+    expect show(["last_cut"]) == "last_cut=0"
+  })
+}
+
 // ## Setting the real clock back
 
 fn number_in_status(name: Str, connection: Str = "monitor") -> Int {
