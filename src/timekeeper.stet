@@ -46,9 +46,12 @@ fn play_downtime(edit kiln: Kiln, minutes: Minutes) {
   spec unpowered = (old kiln).model().after(minutes, has_power: false)
   claim kiln.minute == old kiln.minute + minutes and kiln.has_power() == (old kiln).has_power()
 
-  // If the power is back, the heating goes on exactly when it can still mature.
+  // A restart that takes no kiln time changes nothing.
+  claim if minutes == 0 { identical(kiln, old kiln) }
+
+  // If the power is back after a longer one, the heating goes on exactly when it can still mature.
   claim kiln.model()
-    == if kiln.has_power() and unpowered.is_heating() and not unpowered.will_mature() {
+    == if minutes > 0 and kiln.has_power() and unpowered.is_heating() and not unpowered.will_mature() {
       unpowered.ended_as(:abandoned)
     } else {
       unpowered
