@@ -20,6 +20,7 @@
 13. Cooling never makes a zone hotter, brings its `work` to twice the target, or changes an outcome.
 14. A correction changes only the piece that it names, and never the number of pieces. Once confirmed, it's still there after a crash.
 15. No program is accepted whose cooling segments are forecast to overfire the load, at any temperature.
+16. A restart that takes no kiln time changes nothing.
 
 ## Other rules
 - There's one kiln, which all callers share, in a room at 20 °C.
@@ -53,8 +54,8 @@
 - A status is sent as soon as it's made, even in the middle of a batch. If that finds that the caller has hung up, the rest of the batch isn't run.
 - A server that's paused, or whose machine sleeps, counts as having power.
 - Downtime runs from the last minute that was saved, and the server trusts the real clock for its length. A clean shutdown saves every minute first, if it can.
-- Every restart is a power cut, however short, and is played at the speed that the server had before. It's decided like any other cut, even when an element is weak just then. It doesn't end a cut that a caller began. Part of a minute is carried over it, unless the speed changes.
+- Downtime is played at the speed that the server had before. A restart is a power cut if the kiln's clock passes one or more minutes in it, and is then decided like any other cut, even when an element is weak just then. It doesn't end a cut that a caller began. Part of a minute is carried over it, unless the speed changes.
 - A start that can't listen, or can't save, exits with 1. It isn't a restart, so the downtime goes on at the old speed.
 - If the real clock is set back while the server runs, the kiln's clock goes on from where it was, even while saves fail or hang. A step of any size costs at most one kiln minute plus two real seconds. If the clock is set forward, the kiln plays the extra time. It's read every second, and steps within the same second count as one.
 - An empty line is an `unknown_command`. A line that's cut off, or takes over 30 seconds to arrive, isn't run, and the connection is closed.
-- A repeated `CUT` or `RESTORE` changes nothing. The lid and `STOP` work without power.
+- `CUT` and `RESTORE` are a cut even in the same minute. A repeated `CUT` or `RESTORE` changes nothing. The lid and `STOP` work without power.

@@ -4,7 +4,7 @@ A TCP server that plays a three-zone pottery kiln and its controller, so that a 
     stet build
     tmp/main --listen 127.0.0.1:7391 --speed 0
 
-`--speed` is the number of kiln minutes in a real one, up to 3600. It's 1 by default, and at 0 only `ADVANCE` moves the clock. The kiln is saved in `--data` (./data by default), and any time for which the server is down counts as a power cut. There's no sign-in, so listen only where every caller is trusted.
+`--speed` is the number of kiln minutes in a real one, up to 3600. It's 1 by default, and at 0 only `ADVANCE` moves the clock. The kiln is saved in `--data` (./data by default), and any kiln minutes for which the server is down count as a power cut. There's no sign-in, so listen only where every caller is trusted.
 
 It has four limits:
 - The numbers weren't measured on a real kiln. A potter should check the heating limits, the heat work curve and the kiln's power and losses before anyone copies them to one.
@@ -90,7 +90,7 @@ These hold for the simulated kiln, for every load, program and order of events.
 - **Cooling.** The cooling segments begin as soon as the heating ends, unless it was stopped, and their holds and heat work follow the rules in NOTES.md. While they have power, no zone falls faster than the segment's rate, unless its element is too weak or is off to prevent overfiring. Nor is a zone then put at risk of cracking, unless its element is weak or a correction has made a cooling segment too fast for the load. Cooling never makes a zone hotter, brings its `work` to twice the target or changes an outcome.
 - **The warning.** A zone is recorded as at risk exactly when a minute between 650 and 200 °C has cooled it too fast for the pieces as they were then described. It stays so until the load is taken out. `crack_risk` is those zones and the ones that are forecast to join them.
 - **Power cuts.** Until the load is taken out, its heat work never falls, its program never goes back a segment or a minute of a hold, and a firing that has ended never restarts. A minute without power uses up none of the program.
-- **The decision.** When the power returns, the heating is resumed exactly when going on would mature it, if the power stays on and the elements stay as they are. The same goes for a restart. The decision is `cooling` exactly when the cut began in a cooling segment. A load that's being heated has never been chilled: once a zone has been to 800 °C, the heating ends in the minute that any zone falls below 573 °C.
+- **The decision.** When the power returns, the heating is resumed exactly when going on would mature it, if the power stays on and the elements stay as they are. The same goes for a restart after a kiln minute or more, and one after none changes nothing in the kiln. The decision is `cooling` exactly when the cut began in a cooling segment. A load that's being heated has never been chilled: once a zone has been to 800 °C, the heating ends in the minute that any zone falls below 573 °C.
 - **The end.** Every firing that has power comes to an end. A load is called matured only if every zone's heat work has reached the target and none has reached twice that. Once the heating has ended, nothing gets hotter.
 - **The lid.** It opens exactly when no firing is running and every zone is at 50 °C or below.
 - **Forecasts.** The outcome, the final hold, the end of the firing and the opening time come true to the minute, and just the zones that were forecast are put at risk before then. That supposes no cut, restart or `STOP`, and that the elements and pieces stay as they are.

@@ -51,12 +51,16 @@ fn play_downtime(edit kiln: Kiln, minutes: Minutes) {
 
   // If the power is back after a longer one, the heating goes on exactly when it can still mature.
   claim kiln.model()
-    == if minutes > 0 and kiln.has_power() and unpowered.is_heating() and not unpowered.will_mature() {
-      unpowered.ended_as(:abandoned)
-    } else {
-      unpowered
-    }
+    == if minutes > 0
+        and kiln.has_power()
+        and unpowered.is_heating()
+        and not unpowered.will_mature() {
+          unpowered.ended_as(:abandoned)
+        } else {
+          unpowered
+        }
 
+  if minutes == 0 { return }
   had_power = kiln.has_power()
   kiln.cut_power()
   kiln.advance(minutes)
