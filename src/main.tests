@@ -874,3 +874,39 @@ test "whatever delays the kiln, a status that's five seconds overdue says by how
     }
   })
 }
+
+// ## Shutting down with minutes unsaved
+
+// Returns the exit code, and whether the server warned of a power cut.
+fn shut_down() -> (Int, Bool) {
+  since = scenarios.checkpoint()
+  send_sigterm()
+  [code] = since.exit_codes() else panic("one server was running")
+  (code, since.was_logged("power cut"))
+}
+
+test "a shutdown that loses minutes says so and fails, unless the disk is mended first" {
+  (is_mended, ending, outcome) = each((false, (1, true), "chilled"), (true, (0, false), "matured"))
+  with_server_at(3_600, () => {
+    fire_for(600)
+    set_disk_fault(each(:full, :error))
+    wait(5s)
+    expect number_in_status("behind") >= 300
+    if is_mended { set_disk_fault(:ok) }
+    expect shut_down() == ending
+
+    set_disk_fault(:ok)
+    start([])
+    expect show(["outcome"], "later") == "outcome={outcome}"
+  })
+}
+
+test "a shutdown with a failing disk succeeds if it has no minutes to save" {
+  with_server_at(each(0, 1), () => {
+    fire_for(600)
+    set_disk_fault(each(:full, :error))
+    expect send("ADVANCE 1").starts_with("ERR")
+    move_clock(each(0s, -1h))
+    expect shut_down() == (0, false)
+  })
+}
