@@ -291,6 +291,7 @@ type Seconds = Int where 0 <= it <= 20
 table Saving | fault: scenarios.DiskFault {
   works      | :ok
   refused    | :full
+  errs       | :error
   hangs      | :slow(40s)
 }
 
@@ -847,7 +848,7 @@ test "whatever delays the kiln, a status that's five seconds overdue says by how
     var unseen = 0s, has_failed = false
     for (saving, delay, seconds) in events {
       set_disk_fault(saving.fault, optional: true)
-      if saving is :refused { has_failed = true }
+      if saving is :refused | :errs { has_failed = true }
       span = 1s * seconds
       match delay {
         :running => wait(span)
@@ -908,5 +909,36 @@ test "a shutdown with a failing disk succeeds if it has no minutes to save" {
     expect send("ADVANCE 1").starts_with("ERR")
     move_clock(each(0s, -1h))
     expect shut_down() == (0, false)
+  })
+}
+
+// The scene itself takes less than a minute, so only the spans move the kiln's clock.
+test "a shutdown succeeds just when it leaves no minute to be played as a cut" (
+  earlier: (Span, Saving),
+  last: (Span, Saving),
+  is_woken: Bool,
+) {
+  set_time_limit(120s)
+  with_server_at(1, () => {
+    fire_for(320)
+    var unsaved = 0, has_hung = false
+    for index, (minutes, saving) in [earlier, last] {
+      set_disk_fault(saving.fault, optional: true)
+      move_clock(1m * minutes)
+      if index == 0 or is_woken { wait(2s) }
+      unsaved = if saving is :works { 0 } else { unsaved + minutes }
+      if saving is :hangs { has_hung = true }
+    }
+
+    (code, has_warned) = shut_down()
+    set_disk_fault(:ok)
+    start([])
+    cut = sum_of(["last_cut"], send("STATUS", "later"))
+    expect code == if has_warned { 1 } else { 0 }
+    expect has_warned or cut == 0
+
+    // A save that hung may have reached the disk all the same.
+    if not has_hung { expect has_warned == (unsaved > 0) and cut <= unsaved }
+    if last.1 is :hangs and last.0 > 0 { expect has_warned }
   })
 }
