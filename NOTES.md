@@ -53,7 +53,7 @@
 - A status gives `behind` whenever it leaves out a minute that has been due for five real seconds or more, whatever the cause. It gives it at once when the minutes that are due fail to save, whether for a tick of the clock or before a command. The ordinary wait for the next save doesn't give it, nor does a command that fails to save when no minute is due. It never appears at `--speed 0`, or in any reply but a status.
 - A status is sent as soon as it's made, even in the middle of a batch. If that finds that the caller has hung up, the rest of the batch isn't run.
 - A server that's paused, or whose machine sleeps, counts as having power.
-- Downtime runs from the last minute that was saved, and the server trusts the real clock for its length. A clean shutdown saves every minute first, if it can.
+- Downtime runs from the last minute that was saved, and the server trusts the real clock for its length. A shutdown first saves the minutes that are due. If that fails, or hangs for five seconds, it exits with 1 and says on standard error that they'll count as a power cut. With no minute due, it exits with 0 whatever the disk does.
 - Downtime is played at the speed that the server had before. A restart is a power cut if the kiln's clock passes one or more minutes in it, and is then decided like any other cut, even when an element is weak just then. It doesn't end a cut that a caller began. Part of a minute is carried over it, unless the speed changes.
 - A start that can't listen, or can't save, exits with 1. It isn't a restart, so the downtime goes on at the old speed.
 - If the real clock is set back while the server runs, the kiln's clock goes on from where it was, even while saves fail or hang. A step of any size costs at most one kiln minute plus two real seconds. If the clock is set forward, the kiln plays the extra time. It's read every second, and steps within the same second count as one.

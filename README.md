@@ -6,6 +6,8 @@ A TCP server that plays a three-zone pottery kiln and its controller, so that a 
 
 `--speed` is the number of kiln minutes in a real one, up to 3600. It's 1 by default, and at 0 only `ADVANCE` moves the clock. The kiln is saved in `--data` (./data by default), and any kiln minutes for which the server is down count as a power cut. There's no sign-in, so listen only where every caller is trusted.
 
+**Mend the disk before you restart a server that shows `behind`,** and wait for that to go. Minutes that aren't saved count as a power cut at the next start, which can ruin the load. A shutdown that can't save them says so on standard error, and exits with 1.
+
 It has four limits:
 - The numbers weren't measured on a real kiln. A potter should check the heating limits, the heat work curve and the kiln's power and losses before anyone copies them to one.
 - Slow cooling at 650 °C or below counts as heat work only when `FIRE` or `CHECK` judges a program. It isn't in `work`, and no element is kept off for it. So if a cut or an element changes how a low firing goes, its cooling can take it past twice its target, and it's still called `matured`.
@@ -102,4 +104,4 @@ The proofs take three things as given, which are only tested: the kiln's physics
 
 The rest is only tested too: that cooling segments make no difference to the heating, the segment and the hold that a status gives for them, the reported length of a cut, setting elements and reporting weak ones, reading each request and doing what it names, writing replies (with the limits and zones that they name), and that whatever was confirmed or shown, such as a correction, survives crashes and a failing disk.
 
-Given the real time, counting the minutes that are due is proved, and so is the number for `behind`, which is 0 unless one of them is five seconds overdue or their save has failed. Reading that time, and making up for a clock that's set back, are only tested. It's also only tested that the server plays the minutes that are due, by itself and before each command, that it plays just its downtime as a power cut, and that a status gives that number and is sent at once.
+Given the real time, counting the minutes that are due is proved, and so is the number for `behind`, which is 0 unless one of them is five seconds overdue or their save has failed. Reading that time, and making up for a clock that's set back, are only tested. It's also only tested that the server plays the minutes that are due, by itself and before each command, that it plays just its downtime as a power cut, that a shutdown fails if it leaves minutes unsaved, and that a status gives that number and is sent at once.

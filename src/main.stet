@@ -30,6 +30,14 @@ fn begin(options: Options, port: Int) {
   Console.line("listening on {options.listen.line_with_port(port)}")
 }
 
+fn keep_time() {
+  unsaved = timekeeper.keep_time()
+  if unsaved > 0 {
+    Log.line("the kiln minutes that weren't saved ({unsaved}) will count as a power cut")
+    tasks.quit(1)
+  }
+}
+
 fn serve(options: Options) {
   has_listened = listener.serve(
     options.listen.host,
@@ -38,7 +46,7 @@ fn serve(options: Options) {
     port => begin(options, port),
     connection => talk.handle_connection(edit connection),
     talk.send_goodbye,
-    background: timekeeper.keep_time,
+    background: keep_time,
   )
   if not has_listened { tasks.quit(1) }
 }

@@ -84,21 +84,27 @@ pub fn catch_up() {
   }
 }
 
-pub fn keep_time() {
+// Runs until the server shuts down, and then returns the minutes that it couldn't save.
+pub fn keep_time() -> Minutes {
   // The clock is read even while a save hangs, or a step forward could hide a step back.
   tasks.all(
     () => {
-      while tasks.sleep(1s) is :woke { tick() }
+      while tasks.sleep(1s) is :woke { _ = tick() }
     },
     () => {
       while tasks.sleep(1s) is :woke { _ = real_clock.read() }
     },
   )
 
-  // The next start plays any minutes that are left as a power cut.
-  as_cleanup(() => tick())
+  if as_cleanup(() => tick()) { 0 } else { database.state().pace.due(real_clock.read()) }
 }
 
-fn tick() {
-  catch_up() catch e { Log.line("can't save the kiln's progress: {e}") }
+// Returns whether it caught up.
+fn tick() -> Bool {
+  catch_up() catch e {
+    Log.line("can't save the kiln's progress: {e}")
+    return false
+  }
+
+  true
 }
