@@ -1,8 +1,7 @@
 # Notes
 
 ## Open questions
-- **What should happen when a correction shows that the heating is too fast for the piece?** The ticket says that `CORRECT` works during a firing and that the program carries on, but then rule 2 would be broken. Here the rule wins, and just those corrections are refused as `too_fast`. The firing goes on with the old details, so the real piece is still in danger until someone sends `STOP`. The kiln could instead take the correction and slow down, or stop by itself.
-- **Should a correction be refused if only a cooling segment is too fast for it?** Here it's accepted, and `crack_risk` gives the warning. Rule 1 is taken to be about `FIRE` and `CHECK`, and a refusal would only hide the risk.
+- **Should a moment's restart be a cut if a kiln minute happens to end during it?** Here it's a cut of one minute, since the kiln's clock moved, so it replaces `last_cut` and can abandon the load. At `--speed 1`, that's one in sixty restarts that take a second. Downtime could instead be counted in whole minutes from when the server stopped, though after a crash that isn't known.
 
 ## Rules that must always hold
 1. A program that would heat any piece faster than its limit is refused, and so is one with a cooling segment that's faster than the load's `limit` and ends below 650 °C.
@@ -26,7 +25,8 @@
 - There's one kiln, which all callers share, in a room at 20 °C.
 - There's no sign-in. Anyone who can connect may send any command, even a `STOP` that can't be undone.
 - A piece's limit is worked out from its thickness and dampness, and a caller may state one too. The lower applies.
-- Until the heating ends, even during a cut, a correction is refused as `too_fast` if a heating segment that the kiln could still climb through is too fast for the piece. That includes the finished ones, since a cut or a weak element can send a zone back through them. Once a zone has been to 800 °C, it leaves out all that's below 573 °C, from where nothing is reheated.
+- Until the heating ends, even during a cut, a correction is refused as `too_fast` if a heating segment that the kiln could still climb through is too fast for the piece. That includes the finished ones, since a cut or a weak element can send a zone back through them. Once a zone has been to 800 °C, it leaves out all that's below 573 °C, from where nothing is reheated. The kiln neither slows nor stops by itself, since a typing slip mustn't end a firing.
+- A correction that only a cooling segment is too fast for is taken, and `crack_risk` warns.
 - A correction is never refused before `FIRE` or once the heating has ended. It doesn't change the program, and the minutes before it are judged by the old details.
 - The limits, the heat work curve and the kiln's power and losses stand as they are, though they weren't measured.
 - Heat work comes twice as fast for every 20 °C. It's counted from `FIRE` until the heating ends, through any power cut. After that, a zone gains it only for a minute in which its element slows its fall and leaves it above 650 °C.

@@ -104,4 +104,4 @@ The proofs take three things as given, which are only tested: the kiln's physics
 
 The rest is only tested too: that cooling segments make no difference to the heating, the segment and the hold that a status gives for them, the reported length of a cut, setting elements and reporting weak ones, reading each request and doing what it names, writing replies (with the limits and zones that they name), and that whatever was confirmed or shown, such as a correction, survives crashes and a failing disk.
 
-Given the real time, counting the minutes that are due is proved, and so is the number for `behind`, which is 0 unless one of them is five seconds overdue or their save has failed. Reading that time, and making up for a clock that's set back, are only tested. It's also only tested that the server plays the minutes that are due, by itself and before each command, that it plays just its downtime as a power cut, that a shutdown fails if it leaves minutes unsaved, and that a status gives that number and is sent at once.
+Given the real time, counting the minutes that are due is proved, and so is the number for `behind`, which is all of them if one is five seconds overdue or their save has failed, and otherwise 0. Reading that time, and making up for a clock that's set back, are only tested. It's also only tested that the server plays the minutes that are due, by itself and before each command, that it plays just its downtime as a power cut, that a shutdown fails if it leaves minutes unsaved, and that a status gives that number and is sent at once.
