@@ -26,6 +26,12 @@ fn show(names: [Str], connection: Str = "monitor") -> Text {
   send("STATUS", connection).words().filter(field => names.has(field.cut('=').0)).join(" ")
 }
 
+// Adds up those of the named fields that the status has.
+fn sum_of(names: [Str], status: Str) -> Int {
+  fields = status.words().filter(field => names.has(field.cut('=').0))
+  fields.sum(field => field.cut('=').1?.to_int() else panic("it's a number"))
+}
+
 const fire_glaze = "FIRE 60:120:30 150:1120:0 60:1220:40"
 
 fn fire_for(minutes: Int) {
@@ -269,10 +275,6 @@ test "a restart that takes no kiln time isn't a cut, but a CUT and a RESTORE in 
 
 // ## Setting the real clock back
 
-fn number_in_status(name: Str, connection: Str = "monitor") -> Int {
-  show([name], connection).cut('=').1?.to_int() else panic("the status lacks that number")
-}
-
 test "a cut still chills the load if the real clock is set back during it" {
   with_server_at(600, () => {
     fire_for(600)
@@ -282,7 +284,7 @@ test "a cut still chills the load if the real clock is set back during it" {
     wait(28s)
     expect send("RESTORE") == "OK decision=abandoned"
     expect show(["outcome"]) == "outcome=chilled"
-    expect 279 <= number_in_status("last_cut") <= 305
+    expect 279 <= sum_of(["last_cut"], send("STATUS")) <= 305
   })
 }
 
@@ -326,7 +328,7 @@ test "a step back costs at most a minute and two seconds, however saves are goin
     expect send("CUT") == "OK"
     passed = (Clock.monotonic() - started + unseen).ms() * speed / 60_000
     allowed = events.size * (1 + speed * 2 / 60)
-    expect passed - allowed <= number_in_status("minute") <= passed + 1
+    expect passed - allowed <= sum_of(["minute"], send("STATUS")) <= passed + 1
   })
 }
 
@@ -788,19 +790,13 @@ test "a status says how far behind it is while a save hangs" {
     expect send("CUT") == "OK"
     set_disk_fault(:slow(40s))
     wait(30s)
-    expect 295 <= number_in_status("behind") <= 305
+    expect 295 <= sum_of(["behind"], send("STATUS")) <= 305
     expect send("STATUS").words().last()?.starts_with("behind=") == true
 
     set_disk_fault(:ok)
     wait(15s)
     expect show(["outcome", "behind"]) == "outcome=chilled"
   })
-}
-
-// Adds up those of the named fields that the status has.
-fn sum_of(names: [Str], status: Str) -> Int {
-  fields = status.words().filter(field => names.has(field.cut('=').0))
-  fields.sum(field => field.cut('=').1?.to_int() else panic("it's a number"))
 }
 
 test "the first status after a pause accounts for it, and the kiln had power" {
@@ -892,7 +888,7 @@ test "a shutdown that loses minutes says so and fails, unless the disk is mended
     fire_for(600)
     set_disk_fault(each(:full, :error))
     wait(5s)
-    expect number_in_status("behind") >= 300
+    expect sum_of(["behind"], send("STATUS")) >= 300
     if is_mended { set_disk_fault(:ok) }
     expect shut_down() == ending
 

@@ -50,15 +50,13 @@ fn play_downtime(edit kiln: Kiln, minutes: Minutes) {
   claim if minutes == 0 { identical(kiln, old kiln) }
 
   // If the power is back after a longer one, the heating goes on exactly when it can still mature.
+  spec is_decided = minutes > 0 and (old kiln).has_power() and unpowered.is_heating()
   claim kiln.model()
-    == if minutes > 0
-        and kiln.has_power()
-        and unpowered.is_heating()
-        and not unpowered.will_mature() {
-          unpowered.ended_as(:abandoned)
-        } else {
-          unpowered
-        }
+    == if is_decided and not unpowered.will_mature() {
+      unpowered.ended_as(:abandoned)
+    } else {
+      unpowered
+    }
 
   if minutes == 0 { return }
   had_power = kiln.has_power()
