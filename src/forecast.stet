@@ -127,7 +127,6 @@ pub fn overfires(firing_now: Firing, chamber_now: Chamber) -> Bool {
   spec var minutes = 0
   while firing.is_running() {
     invariant minutes >= 0 and model.of(firing, chamber) == start.after(minutes, true)
-    invariant firing.ideal == firing_now.ideal
     invariant every zone: Zone {
       firing.work[Int(zone)] + uncounted[Int(zone)] == start.full_work(zone, minutes)
     }

@@ -438,6 +438,7 @@ pub proof fn end_decides_overfiring(start: Model, minutes: Int) {
     if start.overfires_within(wait.minutes) { start.overfires_within(minutes) }
   } by {
     if wait.minutes <= minutes {
+      // What a zone had before the end, it still has at the end.
       work_builds_up(start, max(wait.minutes, 0), minutes)
     } else {
       work_builds_up(start, minutes, wait.minutes)
