@@ -1,8 +1,5 @@
 # Notes
 
-## Open questions
-- **Should a moment's restart be a cut if a kiln minute happens to end during it?** Here it's a cut of one minute, since the kiln's clock moved, so it replaces `last_cut` and can abandon the load. At `--speed 1`, that's one in sixty restarts that take a second. Downtime could instead be counted in whole minutes from when the server stopped, though after a crash that isn't known.
-
 ## Rules that must always hold
 1. A program that would heat any piece faster than its limit is refused, and so is one with a cooling segment that's faster than the load's `limit` and ends below 650 °C.
 2. No piece is ever heated faster than its limit, even while the kiln recovers from a power cut, and no hold is cut short to start the next heating segment. A cooling hold is given up only when a zone is more than 15 °C below it.
@@ -54,7 +51,7 @@
 - A status is sent as soon as it's made, even in the middle of a batch. If that finds that the caller has hung up, the rest of the batch isn't run.
 - A server that's paused, or whose machine sleeps, counts as having power.
 - Downtime runs from the last minute that was saved, and the server trusts the real clock for its length. A shutdown first saves the minutes that are due. If that fails, or hangs for five seconds, it exits with 1 and says on standard error that they'll count as a power cut. With no minute due, it exits with 0 whatever the disk does.
-- Downtime is played at the speed that the server had before. A restart is a power cut if the kiln's clock passes one or more minutes in it, and is then decided like any other cut, even when an element is weak just then. It doesn't end a cut that a caller began. Part of a minute is carried over it, unless the speed changes.
+- Downtime is played at the speed that the server had before. A restart in which a kiln minute ends is a cut of that minute, however brief it is, and is then decided like any other cut, even when an element is weak just then. It doesn't end a cut that a caller began. Part of a minute is carried over it, unless the speed changes.
 - A start that can't listen, or can't save, exits with 1. It isn't a restart, so the downtime goes on at the old speed.
 - If the real clock is set back while the server runs, the kiln's clock goes on from where it was, even while saves fail or hang. A step of any size costs at most one kiln minute plus two real seconds. If the clock is set forward, the kiln plays the extra time. It's read every second, and steps within the same second count as one.
 - An empty line is an `unknown_command`. A line that's cut off, or takes over 30 seconds to arrive, isn't run, and the connection is closed.
