@@ -1,46 +1,31 @@
 // These tests send lines to a kiln, with no server around it.
-import ./protocol
+import ./requests { glaze, opening, pick, reply_to, slow_cooling, slow_heating }
 
-// As in the server, a refused command's edits are discarded.
-fn Kiln.send(edit self, line: Str) -> Text {
-  var draft = copy self
-  request = protocol.parse(line) catch refusal { return "ERR {refusal.words()}" }
-  reply = match request {
-    :query(query) => answer(self, query, behind: 0) catch refusal { return "ERR {refusal.words()}" }
-    :command(command) => run(edit draft, command) catch refusal { return "ERR {refusal.words()}" }
-  }
-
-  self = draft
-  reply
-}
-
-const glaze = "60:120:30 150:1120:0 60:1220:40"
-
-fn loaded_kiln() -> Kiln {
-  var kiln = Kiln()
-  expect kiln.send("PIECE 6 damp") == "OK pieces=1 drying_limit=62 limit=250"
-  kiln
-}
+fn Kiln.send(edit self, line: Str) -> Text { reply_to(edit self, line) }
 
 fn Kiln.send_all(edit self, lines: [Str]) {
   for line in lines { expect @send(line).starts_with("OK") }
 }
 
-// Returns the named fields of the status, in the status's own order.
-fn Kiln.show(edit self, names: [Str]) -> Text {
-  @send("STATUS").words().filter(field => names.has(field.cut('=').0)).join(" ")
+fn Kiln.show(edit self, names: [Str]) -> Text { pick(names, @send("STATUS")) }
+
+fn kiln_loaded_with(piece: Str) -> Kiln {
+  var kiln = Kiln()
+  kiln.send_all(["PIECE {piece}"])
+  kiln
 }
 
-fn kiln_firing_for(minutes: Int) -> Kiln {
-  var kiln = loaded_kiln()
-  kiln.send_all(["FIRE {glaze}", "ADVANCE {minutes}"])
+// A kiln that was fired this many minutes ago.
+fn kiln_after(minutes: Int, piece: Str = "6 damp", program: Str = glaze) -> Kiln {
+  var kiln = Kiln()
+  kiln.send_all(opening(minutes, piece, program))
   kiln
 }
 
 test "a program is checked against the pieces that have been entered" {
   var kiln = Kiln()
   expect kiln.send("CHECK {glaze}") == "ERR empty"
-  kiln = loaded_kiln()
+  kiln = kiln_loaded_with("6 damp")
   expect kiln.send("CHECK {glaze}") == "OK ends_at=670 opens_at=1823"
   _ = kiln.send("PIECE 20 dry")
   expect kiln.send("CHECK {glaze}") == "ERR too_fast segment=2 limit=75"
@@ -53,14 +38,14 @@ test "the kiln holds 500 pieces" {
 }
 
 test "a program that's too fast isn't fired" {
-  var kiln = loaded_kiln()
+  var kiln = kiln_loaded_with("6 damp")
   expect kiln.send("FIRE 100:1000:0") == "ERR too_fast segment=1 limit=62"
   kiln.send_all(["ADVANCE 60"])
   expect kiln.show(["state", "zones"]) == "state=loading zones=20.0,20.0,20.0"
 }
 
 test "a firing ramps, holds and cools" {
-  var kiln = loaded_kiln()
+  var kiln = kiln_loaded_with("6 damp")
   kiln.send_all(["FIRE {glaze}"])
   for (minutes, expected) in [
     (50, "state=ramping zones=70.0,70.0,70.0 segment=1/3 held=0 work=0,0,0"),
@@ -76,25 +61,25 @@ test "a firing ramps, holds and cools" {
 }
 
 test "a load that's been fired can't be added to or fired again" {
-  var kiln = kiln_firing_for(each(1, 700, 5_000))
+  var kiln = kiln_after(each(1, 700, 5_000))
   expect kiln.send(each("PIECE 50 damp", "FIRE 60:600:0", "CHECK 60:600:0")) == "ERR in_use"
 }
 
 test "weak elements are reported" {
-  var kiln = kiln_firing_for(10)
+  var kiln = kiln_after(10)
   expect kiln.show(["elements", "weak"]) == "elements=100,100,100 weak=none"
   kiln.send_all(["ELEMENT top 79", "ELEMENT middle 80", "ELEMENT bottom 5"])
   expect kiln.show(["elements", "weak"]) == "elements=79,80,5 weak=top,bottom"
 }
 
 test "the lid is latched from the start of a firing, while the kiln is still cold" {
-  var kiln = kiln_firing_for(1)
+  var kiln = kiln_after(1)
   expect kiln.send("OPEN") == "ERR latched"
   kiln.send_all(["STOP", "OPEN"])
 }
 
 test "the lid stays latched until the last zone is cool" {
-  var kiln = kiln_firing_for(1_700)
+  var kiln = kiln_after(1_700)
   expect kiln.chamber.coldest() < 50 * 60
   while kiln.chamber.temperatures.any(temperature => temperature > 50 * 60) {
     expect kiln.send("OPEN") == "ERR latched"
@@ -108,7 +93,7 @@ test "the lid stays latched until the last zone is cool" {
 }
 
 test "stopping turns the elements off, and leaves a hot kiln latched" {
-  var kiln = kiln_firing_for(650)
+  var kiln = kiln_after(650)
   kiln.send_all(["STOP", "ADVANCE 1"])
   expect kiln.show(["state", "lid", "zones", "work"])
     == "state=cooling lid=latched zones=1215.7,1216.3,1216.0 work=70,70,70"
@@ -116,14 +101,14 @@ test "stopping turns the elements off, and leaves a hot kiln latched" {
 }
 
 test "opening the kiln before a firing takes the pieces out" {
-  var kiln = loaded_kiln()
+  var kiln = kiln_loaded_with("6 damp")
   expect kiln.send("STOP") == "ERR not_firing"
   kiln.send_all(["OPEN"])
   expect kiln.send("FIRE {glaze}") == "ERR empty"
 }
 
 test "the lid unlatches at the minute that was forecast" {
-  var kiln = loaded_kiln()
+  var kiln = kiln_loaded_with("6 damp")
   kiln.send_all(["ADVANCE 100"])
   expect kiln.send("FIRE {glaze}") == "OK ends_at=770 opens_at=1923"
   kiln.send_all(["ADVANCE 1822"])
@@ -133,7 +118,7 @@ test "the lid unlatches at the minute that was forecast" {
 }
 
 test "the forecast follows an element as it weakens and is repaired" {
-  var kiln = kiln_firing_for(10)
+  var kiln = kiln_after(10)
   for (strength, expected) in [
     (72, "outcome=matured final_hold=53/40"),
     (63, "outcome=matured final_hold=23/40"),
@@ -146,7 +131,7 @@ test "the forecast follows an element as it weakens and is repaired" {
 }
 
 test "a firing that the elements couldn't finish isn't started" {
-  var kiln = loaded_kiln()
+  var kiln = kiln_loaded_with("6 damp")
   kiln.send_all(["ELEMENT top 40"])
   expect kiln.send("{each("CHECK", "FIRE")} {glaze}") == "ERR cannot_finish outcome=stalled"
   kiln.send_all(["FIRE 60:600:10"])
@@ -155,7 +140,7 @@ test "a firing that the elements couldn't finish isn't started" {
 // ## Power cuts
 
 fn kiln_without_power(cut_at: Int, minutes: Int) -> Kiln {
-  var kiln = kiln_firing_for(cut_at)
+  var kiln = kiln_after(cut_at)
   kiln.send_all(["CUT", "ADVANCE {minutes}"])
   kiln
 }
@@ -264,14 +249,14 @@ test "reheating after a cut isn't shown or counted as the final hold" {
 }
 
 test "a kiln that has gone cold in its final hold isn't holding" {
-  var kiln = loaded_kiln()
+  var kiln = kiln_loaded_with("6 damp")
   kiln.send_all(["FIRE 60:500:60", "ADVANCE 490", "CUT", "ADVANCE 1600", "RESTORE"])
   expect kiln.show(["state", "zones", "held", "final_hold", "ends_at"])
     == "state=ramping zones=20.0,20.4,20.0 held=10 final_hold=14/60 ends_at=2574"
 }
 
 test "the final hold stops counting while a weak element lets a zone fall behind" {
-  var kiln = kiln_firing_for(640)
+  var kiln = kiln_after(640)
   kiln.send_all(["ELEMENT bottom 40", "ADVANCE 30"])
   expect kiln.show(["state", "held", "outcome", "final_hold"])
     == "state=ramping held=22 outcome=stalled final_hold=22/40"
@@ -281,14 +266,15 @@ test "the final hold stops counting while a weak element lets a zone fall behind
 }
 
 test "an undisturbed night gets the final hold that was programmed" {
-  var kiln = kiln_firing_for(640)
+  var kiln = kiln_after(640)
   expect kiln.show(["state", "held", "final_hold"]) == "state=holding held=10 final_hold=40/40"
   kiln.send_all(["ADVANCE 30"])
   expect kiln.show(["state", "held"]) == "state=cooling held=40"
 }
 
 test "the night in README.md goes as it's shown" {
-  var kiln = loaded_kiln()
+  var kiln = Kiln()
+  expect kiln.send("PIECE 6 damp") == "OK pieces=1 drying_limit=62 limit=250"
   expect kiln.send("FIRE 150:1220:40") == "ERR too_fast segment=1 limit=62"
   expect kiln.send("FIRE {glaze}") == "OK ends_at=670 opens_at=1823"
   expect kiln.send("ELEMENT bottom 75") == "OK"
@@ -305,20 +291,20 @@ test "the night in README.md goes as it's shown" {
   expect kiln.send("OPEN") == "OK"
 }
 
-// ## The warning
-
-const heat = "60:1100:0 60:1220:20"
-
-fn thick_kiln() -> Kiln {
+test "the thick piece in README.md goes as it's shown" {
   var kiln = Kiln()
   expect kiln.send("PIECE 20 dry") == "OK pieces=1 drying_limit=75 limit=75"
-  kiln
+  expect kiln.send("CHECK {slow_heating}")
+    == "OK ends_at=1220 opens_at=2373 crack_risk=top,middle,bottom"
+  expect kiln.send("FIRE {slow_cooling}") == "OK ends_at=1907 opens_at=2597"
 }
 
+// ## The warning
+
 test "a thick load that's left to cool by itself is fired with a warning, until it's taken out" {
-  var kiln = thick_kiln()
+  var kiln = kiln_loaded_with("20 dry")
   for verb in ["CHECK", "FIRE"] {
-    expect kiln.send("{verb} {heat}")
+    expect kiln.send("{verb} {slow_heating}")
       == "OK ends_at=1220 opens_at=2373 crack_risk=top,middle,bottom"
   }
 
@@ -334,15 +320,15 @@ test "a thick load that's left to cool by itself is fired with a warning, until 
 }
 
 test "the warning goes by the most delicate piece's limit, and not its drying limit" {
-  var kiln = loaded_kiln()
+  var kiln = kiln_loaded_with("6 damp")
   for (limit, warning) in [(135, ""), (134, " crack_risk=top"), (125, " crack_risk=top,bottom")] {
     kiln.send_all(["PIECE 6 dry {limit}"])
-    expect kiln.send("CHECK {heat}") == "OK ends_at=1220 opens_at=2373{warning}"
+    expect kiln.send("CHECK {slow_heating}") == "OK ends_at=1220 opens_at=2373{warning}"
   }
 }
 
 test "a cut during the heating puts a thick load at risk" {
-  var kiln = thick_kiln()
+  var kiln = kiln_loaded_with("20 dry")
   kiln.send_all(["FIRE 60:600:0", "ADVANCE 500", "CUT"])
   expect kiln.at_risk == [false; 3]
   kiln.send_all(["ADVANCE 1", "RESTORE"])
@@ -351,15 +337,6 @@ test "a cut during the heating puts a thick load at risk" {
 }
 
 // ## Cooling
-
-const gentle = "{heat} 9999:1160:30 83:760:0 9999:650:0 75:300:0"
-
-fn kiln_cooling_at(minute: Int) -> Kiln {
-  var kiln = thick_kiln()
-  expect kiln.send("FIRE {gentle}") == "OK ends_at=1907 opens_at=2597"
-  kiln.send_all(["ADVANCE {minute}"])
-  kiln
-}
 
 test "cooling segments are checked for their order, their rate and overfiring" {
   (cooling, expected) = each(
@@ -370,37 +347,35 @@ test "cooling segments are checked for their order, their rate and overfiring" {
     ("9999:1210:120", "ERR cannot_finish outcome=overfired"),
     ("9999:1210:120 76:649:0", "ERR too_fast segment=4 limit=75"),
   )
-  var kiln = thick_kiln()
-  expect kiln.send("{each("CHECK", "FIRE")} {heat} {cooling}") == expected
+  var kiln = kiln_loaded_with("20 dry")
+  expect kiln.send("{each("CHECK", "FIRE")} {slow_heating} {cooling}") == expected
 }
 
 test "heating that would stall is refused as that, even if the cooling would overfire" {
-  var kiln = thick_kiln()
+  var kiln = kiln_loaded_with("20 dry")
   kiln.send_all(["ELEMENT top 40"])
-  expect kiln.send("CHECK {heat} 9999:1210:120") == "ERR cannot_finish outcome=stalled"
+  expect kiln.send("CHECK {slow_heating} 9999:1210:120") == "ERR cannot_finish outcome=stalled"
 }
 
 test "cooling at 650 degrees or below is refused if it would overfire the load" {
-  var kiln = Kiln()
-  kiln.send_all(["PIECE 6 dry"])
+  var kiln = kiln_loaded_with("6 dry")
   program = each("100:700:0 9999:650:1440", "100:700:0 9999:650:100", "100:600:0 30:300:0")
   expect kiln.send("{each("CHECK", "FIRE")} {program}") == "ERR cannot_finish outcome=overfired"
   expect kiln.send("CHECK 100:1220:20 9999:650:1440") == "OK ends_at=2386 opens_at=3334"
 }
 
 test "low cooling that stops short of overfiring is taken, and isn't shown as heat work" {
-  var kiln = Kiln()
-  kiln.send_all(["PIECE 6 dry"])
+  var kiln = kiln_loaded_with("6 dry")
   expect kiln.send("FIRE 100:700:0 9999:650:90") == "OK ends_at=523 opens_at=1471"
   kiln.send_all(["ADVANCE 4000"])
   expect kiln.show(["state", "work", "outcome"]) == "state=cooled work=100,100,100 outcome=matured"
 
-  kiln = thick_kiln()
+  kiln = kiln_loaded_with("20 dry")
   expect kiln.send("CHECK 60:600:10 75:300:0") == "OK ends_at=848 opens_at=1538"
 }
 
 test "a thick load is held and cooled slowly after it matures" {
-  var kiln = kiln_cooling_at(1_250)
+  var kiln = kiln_after(1_250, "20 dry", slow_cooling)
   expect kiln.send("STATUS")
     == "OK minute=1250 state=slow_cooling power=on lid=latched pieces=1 "
       + "zones=1160.0,1160.0,1160.0 elements=100,100,100 weak=none segment=3/6 held=13 "
@@ -411,7 +386,7 @@ test "a thick load is held and cooled slowly after it matures" {
 }
 
 test "a cooling hold that's missed in a cut is given up, and nothing is reheated" {
-  var kiln = kiln_cooling_at(1_250)
+  var kiln = kiln_after(1_250, "20 dry", slow_cooling)
   kiln.send_all(["CUT", "ADVANCE 20"])
   expect kiln.show(["state", "zones", "segment", "held"])
     == "state=paused zones=1081.2,1090.7,1086.3 segment=3/6 held=13"
@@ -423,7 +398,7 @@ test "a cooling hold that's missed in a cut is given up, and nothing is reheated
 }
 
 test "a risk that was only forecast goes away, and a stop in the cooling keeps the outcome" {
-  var kiln = kiln_cooling_at(1_650)
+  var kiln = kiln_after(1_650, "20 dry", slow_cooling)
   kiln.send_all(["ELEMENT bottom 5"])
   expect kiln.show(["crack_risk"]) == "crack_risk=bottom"
   kiln.send_all(["ELEMENT bottom 100"])
@@ -441,7 +416,7 @@ test "a risk that has been run is still named once its cause is mended" {
     (1_650, "ELEMENT bottom 5", "ELEMENT bottom 100", "crack_risk=bottom"),
     (500, "CUT", "RESTORE", "crack_risk=top,middle,bottom"),
   )
-  var kiln = kiln_cooling_at(minute)
+  var kiln = kiln_after(minute, "20 dry", slow_cooling)
   kiln.send_all([cause, "ADVANCE 1", mend])
   expect kiln.show(["crack_risk"]) == named
   kiln.send_all(["ADVANCE 1000000"])
@@ -449,7 +424,7 @@ test "a risk that has been run is still named once its cause is mended" {
 }
 
 test "an abandoned load is still cooled gently" {
-  var kiln = kiln_cooling_at(900)
+  var kiln = kiln_after(900, "20 dry", slow_cooling)
   kiln.send_all(["ELEMENT top 30", "CUT", "ADVANCE 5"])
   expect kiln.send("RESTORE") == "OK decision=abandoned"
   expect kiln.show([
@@ -461,8 +436,8 @@ test "an abandoned load is still cooled gently" {
 }
 
 test "cooling stops short of overfiring" {
-  var kiln = thick_kiln()
-  kiln.send_all(["FIRE {heat} 75:300:0"])
+  var kiln = kiln_loaded_with("20 dry")
+  kiln.send_all(["FIRE {slow_heating} 75:300:0"])
   var sound = copy kiln
   kiln.send_all(["ELEMENT top 69"])
   expect kiln.show(["ends_at", "opens_at"]) == "ends_at=2044 opens_at=2734"
@@ -480,8 +455,7 @@ test "cooling stops short of overfiring" {
 }
 
 test "a usual glaze firing gains heat work as it's cooled slowly" {
-  var kiln = Kiln()
-  kiln.send_all(["PIECE 6 dry"])
+  var kiln = kiln_loaded_with("6 dry")
   expect kiln.send("FIRE 80:120:0 180:1100:0 60:1222:10 83:760:0") == "OK ends_at=868 opens_at=1867"
   kiln.send_all(["ADVANCE 900"])
   expect kiln.show(["state", "zones", "segment", "work", "outcome", "final_hold"])
@@ -491,7 +465,7 @@ test "a usual glaze firing gains heat work as it's cooled slowly" {
 
 test "a cut that begins in the heating is decided by the heating, though the cooling begins in it" {
   (cut_at, outcome, decision) = each((1_219, "matured", "finished"), (900, "chilled", "abandoned"))
-  var kiln = kiln_cooling_at(cut_at)
+  var kiln = kiln_after(cut_at, "20 dry", slow_cooling)
   kiln.send_all(["CUT", "ADVANCE 200", "CUT"])
   expect kiln.show(["state", "segment", "held", "outcome"])
     == "state=paused segment=3/6 held=0 outcome={outcome}"
@@ -500,21 +474,21 @@ test "a cut that begins in the heating is decided by the heating, though the coo
 }
 
 test "a stop in the heating leaves out the cooling segments" {
-  var kiln = kiln_cooling_at(1_210)
+  var kiln = kiln_after(1_210, "20 dry", slow_cooling)
   kiln.send_all(["STOP", "ADVANCE 1"])
   expect kiln.show(["state", "segment", "held", "outcome", "ends_at"])
     == "state=cooling segment=2/6 held=10 outcome=stopped"
 }
 
 test "a cut that begins in the cooling is decided as that even after a stop" {
-  var kiln = kiln_cooling_at(1_250)
+  var kiln = kiln_after(1_250, "20 dry", slow_cooling)
   kiln.send_all(["CUT", "STOP"])
   expect kiln.send("RESTORE") == "OK decision=cooling"
   expect kiln.show(["state", "segment", "held"]) == "state=cooling segment=3/6 held=13"
 }
 
 test "the lid is latched through a cooling hold in a cool kiln, whose minutes are then kept" {
-  var kiln = thick_kiln()
+  var kiln = kiln_loaded_with("20 dry")
 
   // It climbs for 25 minutes and holds for 60, and the middle takes 12 to lose a degree.
   expect kiln.send("FIRE 60:45:60 60:44:30") == "OK ends_at=127 opens_at=127"
@@ -536,8 +510,7 @@ test "a piece that was entered wrongly is corrected, and programs are checked ag
 }
 
 test "a correction replaces all of a piece's details, and can be sent again" {
-  var kiln = Kiln()
-  kiln.send_all(["PIECE 6 dry 40"])
+  var kiln = kiln_loaded_with("6 dry 40")
   expect kiln.send("CORRECT 1 6 dry") == "OK pieces=1 drying_limit=250 limit=250"
   for _ in 0..2 {
     expect kiln.send("CORRECT 1 6 damp 100") == "OK pieces=1 drying_limit=62 limit=100"
@@ -557,14 +530,8 @@ test "a correction needs the right form, and then a piece that has its number" {
   expect kiln.send("CORRECT 1 6 dry") == "ERR no_piece"
 }
 
-fn kiln_with(piece: Str, program: Str, minutes: Int) -> Kiln {
-  var kiln = Kiln()
-  kiln.send_all(["PIECE {piece}", "FIRE {program}", "ADVANCE {minutes}"])
-  kiln
-}
-
 test "a correction during a firing takes away a warning that was only forecast" {
-  var kiln = kiln_with("20 dry", heat, 300)
+  var kiln = kiln_after(300, "20 dry", slow_heating)
   expect kiln.send("STATUS").ends_with(" crack_risk=top,middle,bottom")
   expect kiln.send("CORRECT 1 8 dry") == "OK pieces=1 drying_limit=187 limit=187"
   expect kiln.send("STATUS")
@@ -579,14 +546,14 @@ test "a correction during a firing takes away a warning that was only forecast" 
 test "a correction doesn't judge the minutes that have passed again" {
   (entered, corrected, limit, warning) =
     each((20, 8, 187, " crack_risk=top,middle,bottom"), (8, 100, 15, ""))
-  var kiln = kiln_with("{entered} dry", heat, 3_000)
+  var kiln = kiln_after(3_000, "{entered} dry", slow_heating)
   expect kiln.send("CORRECT 1 {corrected} dry") == "OK pieces=1 drying_limit={limit} limit={limit}"
   expect kiln.show(["state"]) == "state=cooled"
   expect kiln.send("STATUS").ends_with(" opens_at=3000{warning}")
 }
 
 test "a correction that the heating is too fast for is refused until the heating ends" {
-  var kiln = kiln_with("8 dry", heat, each(1, 300, 1_219))
+  var kiln = kiln_after(each(1, 300, 1_219), "8 dry", slow_heating)
   if each(false, true) { kiln.send_all(["CUT"]) }
   before = copy kiln
   expect kiln.send("CORRECT 1 60 dry") == "ERR too_fast segment=1 limit=25"
@@ -606,7 +573,7 @@ test "a finished segment refuses a correction only while a cut could send a zone
     ("300:573:0", 336, "OK pieces=1 drying_limit=75 limit=75"),
     ("300:574:0", 500, "ERR too_fast segment=1 limit=75"),
   )
-  var kiln = kiln_with("5 dry", "{first} 60:1220:20", minutes)
+  var kiln = kiln_after(minutes, "5 dry", "{first} 60:1220:20")
   expect kiln.show(["segment"]) == "segment=2/2"
   expect kiln.send("CORRECT 1 20 dry") == reply
 }
@@ -614,12 +581,12 @@ test "a finished segment refuses a correction only while a cut could send a zone
 test "a piece can be called damp once it can never be heated from below 120 degrees again" {
   (minutes, reply) =
     each((779, "ERR too_fast segment=1 limit=46"), (780, "OK pieces=1 drying_limit=46 limit=187"))
-  var kiln = kiln_with("8 dry", heat, minutes)
+  var kiln = kiln_after(minutes, "8 dry", slow_heating)
   expect kiln.send("CORRECT 1 8 damp") == reply
 }
 
 test "a correction that only a cooling segment is too fast for is taken, with a warning" {
-  var kiln = kiln_cooling_at(each(300, 1_250, 1_650))
+  var kiln = kiln_after(each(300, 1_250, 1_650), "20 dry", slow_cooling)
   var uncorrected = copy kiln
   expect kiln.send("CORRECT 1 21 dry") == "OK pieces=1 drying_limit=71 limit=71"
   for minutes in [1, 200, 3_000] {

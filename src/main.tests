@@ -3,10 +3,9 @@ import tasks
 import server/scenarios {
   kill, move_clock, power_loss, run_command, send_sigterm, set_disk_fault, start, wait, write_bytes,
 }
-import ./commands
 import ./kiln { Kiln }
 import ./pace { Speed }
-import ./protocol
+import ./requests { glaze, opening, pick, reply_to, slow_cooling, slow_heating, sum_of }
 
 with scenarios
 
@@ -21,23 +20,26 @@ fn send(request: Str, connection: Str = "therapist") -> Text {
   write_bytes(connection, "{request}\n", 10s).bytes().utf8_lossy().trim_end()
 }
 
-// Returns the named fields of the status, in the status's own order.
+fn send_all(requests: [Str]) {
+  for request in requests { expect send(request).starts_with("OK") }
+}
+
 fn show(names: [Str], connection: Str = "monitor") -> Text {
-  send("STATUS", connection).words().filter(field => names.has(field.cut('=').0)).join(" ")
+  pick(names, send("STATUS", connection))
 }
 
-// Adds up those of the named fields that the status has.
-fn sum_of(names: [Str], status: Str) -> Int {
-  fields = status.words().filter(field => names.has(field.cut('=').0))
-  fields.sum(field => field.cut('=').1?.to_int() else panic("it's a number"))
+fn fire_for(minutes: Int, piece: Str = "6 damp", program: Str = glaze) {
+  send_all(opening(minutes, piece, program))
 }
 
-const fire_glaze = "FIRE 60:120:30 150:1120:0 60:1220:40"
-
-fn fire_for(minutes: Int) {
-  for request in ["PIECE 6 damp", fire_glaze, "ADVANCE {minutes}"] {
-    expect send(request).starts_with("OK")
+// Sends the requests both to the server and to a kiln that it's compared with, and returns that.
+fn mirror(requests: [Str], connection: Str = "therapist") -> Kiln {
+  var kiln = Kiln()
+  for request in requests {
+    expect send(request, connection) == reply_to(edit kiln, request)
   }
+
+  kiln
 }
 
 test "the load's limits are those of its most delicate pieces, and outlast a crash" {
@@ -78,8 +80,10 @@ test "a command that can't be saved has no effect" {
 test "a piece that races a FIRE is either checked or left out" {
   with_server(() => {
     expect send("PIECE 6 damp").starts_with("OK")
-    replies =
-      simulate(only: [], () => tasks.map([fire_glaze, "PIECE 40 damp"], line => send(line, line)))
+    replies = simulate(
+      only: [],
+      () => tasks.map(["FIRE {glaze}", "PIECE 40 damp"], line => send(line, line)),
+    )
     expect replies == ["OK ends_at=670 opens_at=1823", "ERR in_use"]
       or replies == ["ERR too_fast segment=1 limit=9", "OK pieces=2 drying_limit=9 limit=37"]
   })
@@ -88,7 +92,8 @@ test "a piece that races a FIRE is either checked or left out" {
 test "an OPEN that races a FIRE never opens a firing kiln" {
   with_server(() => {
     expect send("PIECE 6 damp").starts_with("OK")
-    replies = simulate(only: [], () => tasks.map([fire_glaze, "OPEN"], line => send(line, line)))
+    replies =
+      simulate(only: [], () => tasks.map(["FIRE {glaze}", "OPEN"], line => send(line, line)))
     expect replies == ["OK ends_at=670 opens_at=1823", "ERR latched"]
       or replies == ["ERR empty", "OK"]
   })
@@ -248,10 +253,7 @@ test "the minutes before a shutdown aren't counted as downtime" {
 test "a restart that takes no kiln time keeps the night's cut, and abandons nothing" {
   with_server(() => {
     fire_for(300)
-    for request in ["CUT", "ADVANCE 200", "RESTORE", "ELEMENT top 0"] {
-      expect send(request).starts_with("OK")
-    }
-
+    send_all(["CUT", "ADVANCE 200", "RESTORE", "ELEMENT top 0"])
     if each(true, false) { power_loss() } else { send_sigterm() }
     start([])
     expect send("ELEMENT top 100", "later") == "OK"
@@ -334,18 +336,10 @@ test "a step back costs at most a minute and two seconds, however saves are goin
 
 // ## Cooling
 
-const fire_gently = "FIRE 60:1100:0 60:1220:20 9999:1160:30 83:760:0 9999:650:0 75:300:0"
-
-fn fire_thick_load_for(minutes: Int) {
-  for request in ["PIECE 20 dry", fire_gently, "ADVANCE {minutes}"] {
-    expect send(request).starts_with("OK")
-  }
-}
-
 test "a cut where the clay is brittle is warned of, through a restart, until the load is out" {
   with_server(() => {
-    fire_thick_load_for(1_650)
-    for request in ["CUT", "ADVANCE 10", "RESTORE"] { expect send(request).starts_with("OK") }
+    fire_for(1_650, "20 dry", slow_cooling)
+    send_all(["CUT", "ADVANCE 10", "RESTORE"])
     expect show(["zones", "outcome"]) == "zones=578.4,580.9,579.7 outcome=matured"
     expect send("STATUS").ends_with(
       " ends_at=1902 opens_at=2592 crack_risk=top,middle,bottom last_cut=10 decision=cooling"
@@ -363,7 +357,7 @@ test "a cut where the clay is brittle is warned of, through a restart, until the
 test "the cooling goes on after a restart, and the downtime can put the load at risk" {
   (minute, warning) = each((1_300, ""), (1_650, " crack_risk=top,middle,bottom"))
   with_server_at(1, () => {
-    fire_thick_load_for(minute)
+    fire_for(minute, "20 dry", slow_cooling)
     power_loss()
     wait(10m)
     start([])
@@ -374,7 +368,7 @@ test "the cooling goes on after a restart, and the downtime can put the load at 
 
 test "of two callers who stop the cooling at once, one is refused, and the outcome is kept" {
   with_server(() => {
-    fire_thick_load_for(1_250)
+    fire_for(1_250, "20 dry", slow_cooling)
     replies = simulate(only: [], () => tasks.map(["a", "b"], caller => send("STOP", caller)))
     expect replies.sorted() == ["ERR not_firing", "OK"]
     expect show(["state", "outcome"]) == "state=cooling outcome=matured"
@@ -383,15 +377,9 @@ test "of two callers who stop the cooling at once, one is refused, and the outco
 
 // ## Corrections
 
-fn heat_for(minutes: Int, piece: Str) {
-  for request in ["PIECE {piece}", "FIRE 60:1100:0 60:1220:20", "ADVANCE {minutes}"] {
-    expect send(request).starts_with("OK")
-  }
-}
-
 test "a correction that's made during a cut outlasts a crash" {
   with_server(() => {
-    heat_for(300, "8 dry")
+    fire_for(300, "8 dry", slow_heating)
     expect send("CUT") == "OK"
     expect send("CORRECT 1 20 dry") == "OK pieces=1 drying_limit=75 limit=75"
     if each(true, false) { power_loss() } else { kill() }
@@ -406,7 +394,7 @@ test "a correction that's made during a cut outlasts a crash" {
 test "a kiln whose program no longer suits its corrected load is read back" {
   (minute, piece) = each((900, "20 damp"), (1_250, "100 damp"), (5_000, "100 damp"))
   with_server(() => {
-    fire_thick_load_for(minute)
+    fire_for(minute, "20 dry", slow_cooling)
     expect send("CORRECT 1 {piece}").starts_with("OK")
     fields = ["state", "pieces", "segment", "opens_at", "crack_risk"]
     shown = show(fields)
@@ -418,7 +406,7 @@ test "a kiln whose program no longer suits its corrected load is read back" {
 
 test "whatever fails, a correction that was confirmed is kept, and one that wasn't saved isn't" {
   with_server(() => {
-    heat_for(300, "8 dry")
+    fire_for(300, "8 dry", slow_heating)
     reply = simulate(() => send("CORRECT 1 20 dry"))
 
     power_loss()
@@ -443,7 +431,7 @@ test "corrections and a new piece that are sent at once all take effect" {
 test "of a FIRE and a correction that it's too fast for, whichever comes second is refused" {
   with_server(() => {
     expect send("PIECE 6 damp").starts_with("OK")
-    lines = [fire_glaze, "CORRECT 1 40 damp"]
+    lines = ["FIRE {glaze}", "CORRECT 1 40 damp"]
     replies = simulate(only: [], () => tasks.map(lines, line => send(line, line)))
     expect replies == ["OK ends_at=670 opens_at=1823", "ERR too_fast segment=1 limit=9"]
       or replies == ["ERR too_fast segment=1 limit=9", "OK pieces=1 drying_limit=9 limit=37"]
@@ -453,7 +441,7 @@ test "of a FIRE and a correction that it's too fast for, whichever comes second 
 test "the minutes that the clock hasn't caught up with are judged by the old details" {
   (entered, corrected, warning) = each((20, 8, "crack_risk=top,middle,bottom"), (8, 100, ""))
   with_server_at(1, () => {
-    heat_for(300, "{entered} dry")
+    fire_for(300, "{entered} dry", slow_heating)
     move_clock(48h)
     expect send("CORRECT 1 {corrected} dry").starts_with("OK")
     expect show(["crack_risk"]) == warning
@@ -492,11 +480,7 @@ test "a downtime is one cut at the old speed, whatever starts fail during it" (
   set_time_limit(120s)
   old_speed = each(0, 1)
   with_server_at(old_speed, () => {
-    var kiln = Kiln()
-    for line in ["PIECE 6 damp", fire_glaze, "ADVANCE 650"] {
-      expect send(line) == kiln.reply_to(line)
-    }
-
+    var kiln = mirror(opening(650))
     hand_over_port()
     if old_speed * (attempts.sum(attempt => attempt.0) + last_span) > 0 { kiln.cut_power() }
     for (span, speed) in attempts {
@@ -509,7 +493,7 @@ test "a downtime is one cut at the old speed, whatever starts fail during it" (
     kiln.advance(last_span * old_speed)
     start_at(0)
     _ = kiln.restore_power()
-    expect send("STATUS", "later") == kiln.reply_to("STATUS")
+    expect send("STATUS", "later") == reply_to(edit kiln, "STATUS")
   })
 }
 
@@ -570,7 +554,7 @@ table Step     | line: Str {
   add_piece    | "PIECE 6 damp"
   make_thicker | "CORRECT 1 20 damp"
   make_thinner | "CORRECT 1 5 dry"
-  fire         | fire_glaze
+  fire         | "FIRE {glaze}"
   wait_briefly | "ADVANCE 20"
   wait_hours   | "ADVANCE 320"
   wait_days    | "ADVANCE 3000"
@@ -584,37 +568,27 @@ table Step     | line: Str {
 
 type Crash = survived | killed | lost_power
 
-// What the server should reply, from a kiln that's never saved or read back.
-fn Kiln.reply_to(edit self, line: Str) -> Text {
-  match protocol.parse(line) {
-    :query(query) => commands.answer(self, query, behind: 0)
-    :command(command) => commands.run(edit self, command) catch refusal { "ERR {refusal.words()}" }
-  }
-}
-
 // These restarts take no kiln time, so the kiln that they're compared with knows nothing of them.
 test "whatever was confirmed is still true after any crash" (steps: [(Step, Crash); 8]) {
   set_time_limit(120s)
-  play_with_crashes(["PIECE 6 damp", fire_glaze, "ADVANCE 320"], steps)
+  play_with_crashes(opening(320), steps)
 }
 
 test "the same goes for a thick load that's about to be cooled" (steps: [(Step, Crash); 8]) {
   set_time_limit(120s)
-  play_with_crashes(["PIECE 20 dry", fire_gently, "ADVANCE 1210"], steps)
+  play_with_crashes(opening(1_210, "20 dry", slow_cooling), steps)
 }
 
-fn play_with_crashes(opening: [Str], steps: [(Step, Crash)]) {
+fn play_with_crashes(first_requests: [Str], steps: [(Step, Crash)]) {
   with_server(() => {
-    var kiln = Kiln(), connection = 0
-    for line in opening { expect send(line, "0") == kiln.reply_to(line) }
-
+    var kiln = mirror(first_requests, "0"), connection = 0
     for (step, crash) in steps {
-      expect send(step.line, "{connection}") == kiln.reply_to(step.line)
+      expect send(step.line, "{connection}") == reply_to(edit kiln, step.line)
       if crash is :survived { continue }
       if crash is :killed { kill() } else { power_loss() }
       start([])
       connection += 1
-      expect send("STATUS", "{connection}") == kiln.reply_to("STATUS")
+      expect send("STATUS", "{connection}") == reply_to(edit kiln, "STATUS")
     }
   })
 }
@@ -641,23 +615,19 @@ test "everything happens at its own minute, however far behind the timekeeper is
 ) {
   set_time_limit(120s)
   with_server_at(1, () => {
-    var kiln = Kiln(), connection = 0
-    for line in ["PIECE 6 damp", fire_glaze, "ADVANCE 320"] {
-      expect send(line, "0") == kiln.reply_to(line)
-    }
-
+    var kiln = mirror(opening(320), "0"), connection = 0
     for (minutes, lag, happening) in events {
       pass(minutes, lag)
       kiln.advance(minutes)
       match happening {
-        :command(step) => expect send(step.line, "{connection}") == kiln.reply_to(step.line)
+        :command(step) => expect send(step.line, "{connection}") == reply_to(edit kiln, step.line)
         :restart => {
           start([])
           connection += 1
         }
       }
 
-      expect send("STATUS", "{connection}") == kiln.reply_to("STATUS")
+      expect send("STATUS", "{connection}") == reply_to(edit kiln, "STATUS")
     }
   })
 }
@@ -670,7 +640,7 @@ test "a status says how far behind it is until its minutes are saved" {
   with_server_at(600, () => {
     // A minute takes only 100 ms, so these are sent together.
     started = Clock.now()
-    expect send("PIECE 6 damp\n{fire_glaze}").ends_with("OK ends_at=670 opens_at=1823")
+    expect send("PIECE 6 damp\nFIRE {glaze}").ends_with("OK ends_at=670 opens_at=1823")
     wait_until(started + 2.5s)
     last_saved = send("STATUS")
     expect show(["minute", "zones", "behind"]) == "minute=20 zones=40.0,40.0,40.0"
@@ -731,9 +701,9 @@ test "only a status gives the warning, and it does so as soon as a command has m
     expect send("PIECE 6 damp").starts_with("OK")
     set_disk_fault(:full)
     move_clock(5m)
-    expect send(fire_glaze) == "ERR not_saved"
+    expect send("FIRE {glaze}") == "ERR not_saved"
     expect show(["minute", "behind"]) == "minute=0 behind=5"
-    expect send("CHECK 60:120:30 150:1120:0 60:1220:40") == "OK ends_at=670 opens_at=1823"
+    expect send("CHECK {glaze}") == "OK ends_at=670 opens_at=1823"
   })
 }
 
@@ -759,11 +729,7 @@ test "a status lacks just the minutes that it says, however the disk comes and g
 ) {
   set_time_limit(120s)
   with_server_at(1, () => {
-    var saved = Kiln(), unsaved = 0
-    for line in ["PIECE 6 damp", fire_glaze, "ADVANCE 320"] {
-      expect send(line) == saved.reply_to(line)
-    }
-
+    var saved = mirror(opening(320)), unsaved = 0
     for (minutes, has_room, command) in events {
       set_disk_fault(if has_room { :ok } else { :full })
       move_clock(1m * minutes)
@@ -771,13 +737,14 @@ test "a status lacks just the minutes that it says, however the disk comes and g
       if has_room { saved.advance(replace(edit unsaved, 0)) }
 
       if command is some(step) and (has_room or unsaved > 0) {
-        expect send(step.line) == if has_room { saved.reply_to(step.line) } else { "ERR not_saved" }
+        expect send(step.line)
+          == if has_room { reply_to(edit saved, step.line) } else { "ERR not_saved" }
       } else {
         wait(2s)
       }
 
       warning = if unsaved > 0 { " behind={unsaved}" } else { "" }
-      expect send("STATUS") == "{saved.reply_to("STATUS")}{warning}"
+      expect send("STATUS") == "{reply_to(edit saved, "STATUS")}{warning}"
     }
   })
 }
