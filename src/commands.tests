@@ -107,6 +107,18 @@ test "opening the kiln before a firing takes the pieces out" {
   expect kiln.send("FIRE {glaze}") == "ERR empty"
 }
 
+test "a second load is fired from the warmth that the first left" {
+  var kiln = kiln_after(1_823)
+  kiln.send_all(["ELEMENT top 90", "OPEN"])
+  expect kiln.show(["state", "zones", "elements"])
+    == "state=loading zones=37.2,50.0,43.2 elements=90,100,100"
+  kiln.send_all(["PIECE 6 damp"])
+  expect kiln.send("FIRE {glaze}") == "OK ends_at=2468 opens_at=3621"
+  kiln.send_all(["ADVANCE 5"])
+  expect kiln.show(["zones", "work", "final_hold"])
+    == "zones=42.2,55.0,48.2 work=0,0,0 final_hold=45/40"
+}
+
 test "the lid unlatches at the minute that was forecast" {
   var kiln = kiln_loaded_with("6 damp")
   kiln.send_all(["ADVANCE 100"])
@@ -208,6 +220,17 @@ test "a load isn't resumed if an element can no longer finish it" {
   expect expected.starts_with("outcome=abandoned ")
   expect kiln.send("RESTORE") == "OK decision=abandoned"
   expect kiln.show(["outcome", "opens_at"]) == expected
+}
+
+test "a firing that's stopped during a cut is decided as abandoned, and stays stopped" {
+  var kiln = kiln_without_power(cut_at: 300, minutes: 10)
+  expect kiln.send("STOP") == "OK"
+  kiln.send_all(["ADVANCE 5"])
+  expect kiln.send("RESTORE") == "OK decision=abandoned"
+  expect kiln.send("STATUS")
+    == "OK minute=315 state=cooling power=on lid=latched pieces=1 zones=517.5,520.8,519.3 "
+      + "elements=100,100,100 weak=none segment=2/3 held=0 work=0,0,0 outcome=stopped "
+      + "final_hold=0/40 opens_at=1190 last_cut=15 decision=abandoned"
 }
 
 test "a second CUT or RESTORE changes nothing" {
@@ -362,6 +385,15 @@ test "cooling at 650 degrees or below is refused if it would overfire the load" 
   program = each("100:700:0 9999:650:1440", "100:700:0 9999:650:100", "100:600:0 30:300:0")
   expect kiln.send("{each("CHECK", "FIRE")} {program}") == "ERR cannot_finish outcome=overfired"
   expect kiln.send("CHECK 100:1220:20 9999:650:1440") == "OK ends_at=2386 opens_at=3334"
+}
+
+test "a program is refused as too fast before overfiring, and for overfiring before no power" {
+  var kiln = kiln_loaded_with("6 dry")
+  kiln.send_all(["CUT"])
+  expect kiln.send("CHECK 100:700:0 9999:650:95") == "OK ends_at=528 opens_at=1476"
+  expect kiln.send("FIRE 100:700:0 9999:650:95") == "ERR no_power"
+  expect kiln.send("FIRE 100:700:0 9999:650:96") == "ERR cannot_finish outcome=overfired"
+  expect kiln.send("FIRE 251:700:0 9999:650:96") == "ERR too_fast segment=1 limit=250"
 }
 
 test "low cooling that stops short of overfiring is taken, and isn't shown as heat work" {

@@ -87,6 +87,27 @@ test "a line that isn't a command closes the connection, and the lines after it 
   })
 }
 
+test "a FIRE still runs after a PIECE that was sent with it is refused" {
+  with_server(() => {
+    expect send("PIECE 6 dry\nPIECE 60 Damp\nFIRE 150:1220:20").lines() == [
+      "OK pieces=1 drying_limit=250 limit=250",
+      "ERR bad_arguments",
+      "OK ends_at=501 opens_at=1654",
+    ]
+    expect send("PIECE 60 damp") == "ERR in_use"
+    for request in ["STOP", "OPEN"] { expect send(request) == "OK" }
+  })
+}
+
+test "a line may have 1,024 bytes before its ending" {
+  ending = each("", "\r")
+  with_server(() => {
+    expect send("PIECE 6 dry".pad_end(1_024) + ending) == "OK pieces=1 drying_limit=250 limit=250"
+    expect send("PIECE 6 dry".pad_end(1_025) + ending) == "ERR line_too_long"
+    expect show(["pieces"]) == "pieces=1"
+  })
+}
+
 test "a status isn't held back while the command that was sent with it is being saved" {
   with_server_at(600, () => {
     set_disk_fault(:slow(40s))
@@ -711,6 +732,22 @@ test "a restart that takes no kiln time isn't a cut, but a CUT and a RESTORE in 
     for request in ["ELEMENT top 0", "CUT"] { expect send(request, "later") == "OK" }
     expect send("RESTORE", "later") == "OK decision=abandoned"
     expect show(["last_cut"]) == "last_cut=0"
+  })
+}
+
+test "a brief restart is a cut just if a kiln minute ends in it" {
+  (killed_at, expected) = each(
+    (59s, "minute=301 zones=543.2,543.4,543.3 ends_at=672 last_cut=1 decision=resumed"),
+    (20s, "minute=300 zones=545.0,545.0,545.0 ends_at=670"),
+  )
+  with_server_at(1, () => {
+    started = Clock.now()
+    fire_for(300)
+    wait_until(started + killed_at)
+    kill()
+    wait(2s)
+    start([])
+    expect show(["minute", "zones", "ends_at", "last_cut", "decision"]) == expected
   })
 }
 

@@ -87,6 +87,24 @@ fn cool_largest(port: net.Port) {
   expect_reply(client, "OPEN", "OK")
 }
 
+// A caller who closes its sending side gets every reply, and its unfinished line isn't run.
+fn send_and_hang_up(port: net.Port) {
+  client = net.connect("127.0.0.1", port)
+  client.add("PIECE 6 dry\nSTATUS\nSTATUS\nPIECE 20 dry\nPIECE 50 dry".bytes)
+  _ = Net.shutdown(client)
+  var received = List<u8>()
+  while client.next() is some(bytes) { received.extend(bytes) }
+  replies = received.utf8_lossy()
+  if replies.lines().size != 4
+      or not replies.ends_with("\nOK pieces=2 drying_limit=75 limit=75\n") {
+    panic("the batch gave {replies}")
+  }
+
+  monitor = net.connect("127.0.0.1", port)
+  expect_reply(monitor, "STATUS", " pieces=2 ")
+  expect_reply(monitor, "OPEN", "OK")
+}
+
 // At top speed, this firing and its cooling take about six seconds.
 fn fire_in_real_time(port: net.Port) {
   client = net.connect("127.0.0.1", port)
@@ -109,6 +127,7 @@ fn main() {
   second = start_server(port, speed: 0)
   finish_largest(port)
   cool_largest(port)
+  send_and_hang_up(port)
   stop(second)
 
   third = start_server(port, speed: 3_600)
