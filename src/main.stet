@@ -30,7 +30,8 @@ fn begin(options: Options, port: Int) {
   Console.line("listening on {options.listen.line_with_port(port)}")
 }
 
-fn keep_time() {
+// Runs beside the listener, and fails the shutdown if that leaves minutes unsaved.
+fn run_timekeeper() {
   unsaved = timekeeper.keep_time()
   if unsaved > 0 {
     Log.line("the kiln minutes that weren't saved ({unsaved}) will count as a power cut")
@@ -46,7 +47,7 @@ fn serve(options: Options) {
     port => begin(options, port),
     connection => talk.handle_connection(edit connection),
     talk.send_goodbye,
-    background: keep_time,
+    background: run_timekeeper,
   )
   if not has_listened { tasks.quit(1) }
 }

@@ -2,6 +2,8 @@
 import ./real_clock { Reading }
 import ./units { Minutes }
 
+const overdue_after = 5s
+
 // Kiln minutes for each real minute. At 0, only ADVANCE moves the kiln's clock.
 pub type Speed = Int where 0 <= it <= 3_600
 
@@ -54,4 +56,17 @@ pub fn Pace.needs_update(self, now: Reading) -> Bool {
   var updated = self
   _ = updated.take_due(now)
   updated != self
+}
+
+// How far a kiln that was saved at this pace is behind the real clock, or 0 if it's only waiting
+// for the next save. `stuck_at` is the pace that was on disk when the clock last failed to save.
+pub fn Pace.minutes_behind(self, now: Reading, stuck_at: Pace?) -> Minutes {
+  // It warns just when a save has failed, or the first minute that's missing is five seconds late.
+  spec waited = now.steady.micros() - @played_until.micros()
+  spec is_overdue = @speed > 0 and waited >= 60_000_000 / @speed + 5_000_000
+  claim result == if is_overdue or stuck_at == self { @due(now) } else { 0 }
+
+  // A pause or a hung save makes a minute late, though nothing has failed.
+  is_late = @due(Reading { ..now, steady: now.steady - overdue_after }) > 0
+  if is_late or stuck_at == self { @due(now) } else { 0 }
 }

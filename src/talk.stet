@@ -6,10 +6,9 @@ import server/listener
 import server/rules
 import ./commands
 import ./protocol
-import ./real_clock
 import ./refusal { Refusal }
 import ./state { database }
-import ./timekeeper { FailedSaves }
+import ./timekeeper
 
 const max_line_size = 1_024
 
@@ -52,7 +51,7 @@ fn respond(request: protocol.Request) -> Text {
   match request {
     :query(query) => {
       saved = database.state()
-      commands.answer(saved.kiln, query, FailedSaves.minutes_behind(saved.pace, real_clock.read()))
+      commands.answer(saved.kiln, query, timekeeper.minutes_behind(saved.pace))
     }
     :command(command) => {
       // The minutes that have already passed belong to the kiln as it was before the command.

@@ -3,14 +3,12 @@ import tasks
 import server/rules
 import ./kiln { Kiln }
 import ./pace { Pace, Speed }
-import ./real_clock { Reading }
+import ./real_clock
 import ./state { database }
 import ./units { Minutes }
 
-const overdue_after = 5s
-
 // This is kept in memory, since it's needed just when nothing can be saved.
-pub shared port FailedSaves = LastFailure { note, minutes_behind }
+pub shared port FailedSaves = LastFailure { note, stuck_pace }
 
 // The pace that was on disk when the minutes that were due last failed to save. Saving them moves
 // the pace on, so nothing has to clear this.
@@ -18,15 +16,11 @@ pub data LastFailure { stuck_at: Pace? = none }
 
 pub fn LastFailure.note(edit self, saved: Pace) { @stuck_at = saved }
 
-// How far the saved kiln is behind the real clock, or 0 if it's only waiting for the next save.
-pub fn LastFailure.minutes_behind(self, saved: Pace, now: Reading) -> Minutes {
-  // It warns just when a save has failed, or the first minute that's missing is five seconds late.
-  spec waited = now.steady.micros() - saved.played_until.micros()
-  spec is_overdue = saved.speed > 0 and waited >= 60_000_000 / saved.speed + 5_000_000
-  claim result == if is_overdue or @stuck_at == saved { saved.due(now) } else { 0 }
+pub fn LastFailure.stuck_pace(self) -> Pace? { @stuck_at }
 
-  is_late = saved.due(Reading { ..now, steady: now.steady - overdue_after }) > 0
-  if is_late or @stuck_at == saved { saved.due(now) } else { 0 }
+// The number that a status gives as `behind`, if it describes the kiln that was saved at this pace.
+pub fn minutes_behind(saved: Pace) -> Minutes {
+  saved.minutes_behind(real_clock.read(), stuck_at: FailedSaves.stuck_pace())
 }
 
 // The time for which the server was down is played as a power cut, at the speed that it had then.
