@@ -1,4 +1,5 @@
 // Ties the kiln's clock to the real one.
+import server/store
 import ./real_clock { Reading }
 import ./units { Minutes }
 
@@ -10,14 +11,19 @@ pub type Speed = Int where 0 <= it <= 3_600
 pub data Pace {
   speed: Speed = 0,
   played_until: Moment = Moment.epoch(),  // This is a Reading's steady time.
-  set_back: Duration = 0s,
+
+  // How far that steady time runs ahead of the real clock, which has been set back by this much.
+  // It's saved for the next start, which has only the real clock to measure its downtime by.
+  steady_lead: Duration = 0s,
 }
+
+pub Pace is store.Row { steady_lead as "set_back" }
 
 // A server's steady time starts from the real clock. If that was set back while the server was
 // down, the kiln goes on from there and doesn't wait for it.
 pub fn Pace.restart(edit self, now: Moment) {
-  @played_until = min(@played_until - @set_back, now)
-  @set_back = 0s
+  @played_until = min(@played_until - @steady_lead, now)
+  @steady_lead = 0s
 }
 
 // Returns the whole kiln minutes that have passed, and counts them as played.
@@ -34,9 +40,7 @@ pub fn Pace.take_due(edit self, now: Reading) -> Minutes {
 
   if @speed == 0 { return 0 }
 
-  // This is saved for the next start, which has only the real clock to measure its downtime by.
-  @set_back = max(@set_back, now.set_back)
-
+  @steady_lead = max(@steady_lead, now.set_back)
   kiln_minute = 1m / @speed
   due = max(now.steady - @played_until, 0s).micros() / kiln_minute.micros()
   @played_until += kiln_minute * due

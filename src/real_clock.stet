@@ -9,18 +9,22 @@ pub data Reading { steady: Moment, set_back: Duration = 0s }
 
 pub shared port RealClock = ClockWatch { note }
 
-pub data ClockWatch { last: (Moment, MonotonicTime)? = none, set_back: Duration = 0s }
+// The last reading, and what the monotonic clock said at the time.
+pub data ClockWatch { last: (Reading, MonotonicTime)? = none }
 
 pub fn read() -> Reading { RealClock.note(Clock.now(), Clock.monotonic()) }
 
 // The monotonic clock shows a step back, but can't keep the time, since it stops while the machine
 // sleeps.
 pub fn ClockWatch.note(edit self, now: Moment, running: MonotonicTime) -> Reading {
-  if @last is some((then, running_then)) {
-    step = (running - running_then) - (now - then)
-    if step >= min_step { @set_back += step }
+  var set_back = 0s
+  if @last is some((earlier, running_then)) {
+    set_back = earlier.set_back
+    step = (running - running_then) - (now + set_back - earlier.steady)
+    if step >= min_step { set_back += step }
   }
 
-  @last = (now, running)
-  Reading { steady: now + @set_back, set_back: @set_back }
+  reading = Reading { steady: now + set_back, set_back }
+  @last = (reading, running)
+  reading
 }
