@@ -19,11 +19,24 @@ pub data Pace {
 
 pub Pace is store.Row { steady_lead as "set_back" }
 
-// A server's steady time starts from the real clock. If that was set back while the server was
-// down, the kiln goes on from there and doesn't wait for it.
-pub fn Pace.restart(edit self, now: Moment) {
-  @played_until = min(@played_until - @steady_lead, now)
+// Returns the whole kiln minutes for which the server was down, and counts them as played. A new
+// server's steady time starts from the real clock, so the old one's lead is dropped.
+pub fn Pace.restart(edit self, now: Reading) -> Minutes {
+  claim @speed == old @speed and (@speed > 0 or result == 0)
+  claim if now.set_back == 0s { @steady_lead == 0s }
+
+  // Downtime runs from the real clock's time at the last minute that was played. If the clock has
+  // been set back to before that, the kiln goes on from now and doesn't wait for it.
+  spec down_since = min(old (@played_until - @steady_lead), now.steady)
+  claim if @speed > 0 {
+    length = 60_000_000 / @speed
+    @played_until.micros() == down_since.micros() + result * length
+      and 0 <= now.steady.micros() - @played_until.micros() < length
+  }
+
+  @played_until = min(@played_until - @steady_lead, now.steady)
   @steady_lead = 0s
+  @take_due(now)
 }
 
 // Returns the whole kiln minutes that have passed, and counts them as played.
@@ -63,7 +76,7 @@ pub fn Pace.needs_update(self, now: Reading) -> Bool {
 }
 
 // How far a kiln that was saved at this pace is behind the real clock, or 0 if it's only waiting
-// for the next save. `stuck_at` is the pace that was on disk when the clock last failed to save.
+// for the next save. `stuck_at` is the pace that was on disk when minutes last failed to save.
 pub fn Pace.minutes_behind(self, now: Reading, stuck_at: Pace?) -> Minutes {
   // It warns just when a save has failed, or the first minute that's missing is five seconds late.
   spec waited = now.steady.micros() - @played_until.micros()

@@ -14,14 +14,12 @@ test "the kiln goes on after the real clock is set back, and so does its next st
   expect pace.needs_update(after(0s, set_back: 1h))
   expect pace.take_due(after(0s, set_back: 1h)) == 0
   expect pace.take_due(after(2m, set_back: 1h)) == 2
-  pace.restart(start - 55m)
-  expect pace.take_due(after(-55m)) == 3
+  expect pace.restart(after(-55m)) == 3
 }
 
 test "the kiln goes on after the real clock was set back while the server was down" {
   var pace = Pace { speed: 1, played_until: start }
-  pace.restart(start - 1h)
-  expect pace.take_due(after(-1h)) == 0
+  expect pace.restart(after(-1h)) == 0
   expect pace.take_due(after(-58m)) == 2
 }
 

@@ -27,8 +27,7 @@ pub fn minutes_behind(saved: Pace) -> Minutes {
 pub fn resume(speed: Speed) {
   now = real_clock.read()
   database.change(rules.no_caller(), (state, _) => {
-    state.pace.restart(now.steady)
-    play_downtime(edit state.kiln, state.pace.take_due(now))
+    play_downtime(edit state.kiln, state.pace.restart(now))
 
     // Part of a minute is carried over, or frequent restarts would stop the kiln's clock.
     if speed != state.pace.speed { state.pace = Pace { speed, played_until: now.steady } }
