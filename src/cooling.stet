@@ -32,15 +32,20 @@ pub fn Brake.new(segment: Segment, chamber: Chamber, zone: Zone) -> Brake {
   temperature = chamber.temperatures[Int(zone)]
   setpoint: Temperature = max(temperature - segment.rate, min(temperature, segment.target()))
   slowed = chamber.next_temperature(zone, setpoint)
-  does_work = slowed > chamber.next_temperature(zone, room) and slowed > brittle_from
+  does_work = is_braked(chamber, zone, slowed) and slowed > brittle_from
   Brake { setpoint, work: if does_work { heat_work.per_minute(slowed) } else { 0 } }
 }
 
 // The heat work that a Brake leaves out, since its zone ended the minute at 650 degrees or below.
 pub fn uncounted_work(before: Chamber, after: Chamber, zone: Zone) -> Work {
   temperature = after.temperatures[Int(zone)]
-  does_work = temperature <= brittle_from and temperature > before.next_temperature(zone, room)
+  does_work = temperature <= brittle_from and is_braked(before, zone, temperature)
   if does_work { heat_work.per_minute(temperature) } else { 0 }
+}
+
+// Whether an element slowed its zone's fall, if the zone ends the minute at this temperature.
+fn is_braked(before: Chamber, zone: Zone, temperature: Temperature) -> Bool {
+  temperature > before.next_temperature(zone, room)
 }
 
 // Counts a minute with power, and ends the current segment if it's time to.

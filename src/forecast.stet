@@ -15,7 +15,6 @@ pub data Forecast {
   ends_in: Minutes,
   opens_in: Minutes,
   at_risk: AtRisk,
-  withholds: Bool,  // An element will stay off in the cooling to prevent overfiring.
 }
 
 // With the power on, the firing is held and ends, and the lid unlatches, just as this says, to the
@@ -46,7 +45,6 @@ spec fn is_latched_until(start: Model, minutes: Int) -> Bool {
 pub fn of(firing_now: Firing, chamber_now: Chamber, pieces: [Piece]) -> Forecast {
   spec start = model.of(firing_now, chamber_now)
   claim (result.ending is :matured) == start.will_mature()
-  claim result.withholds == start.will_withhold()
   claim result.comes_true_of(start, pieces)
 
   // Every firing ends and every kiln cools, so no request can hang the server here.
@@ -75,11 +73,10 @@ pub fn of(firing_now: Firing, chamber_now: Chamber, pieces: [Piece]) -> Forecast
   }
 
   // In each minute of a cooling segment, the hottest zone falls or the hold is counted.
-  var withholds = false
   while firing.is_cooling() {
     invariant ends_in >= 0 and model.of(firing, chamber) == start.after(ends_in, true)
     invariant is_firing_until(start, ends_in) and are_risked(at_risk, start, pieces, ends_in)
-    invariant not firing.is_heating() and withholds == start.withholds_within(ends_in)
+    invariant not firing.is_heating()
     decreases (
       if firing.is_cooling() { 1 } else { 0 },
       firing.program.cooling.size - firing.cooled().index,
@@ -88,13 +85,12 @@ pub fn of(firing_now: Firing, chamber_now: Chamber, pieces: [Piece]) -> Forecast
     )
 
     before = chamber
-    if firing.cool(edit chamber) { withholds = true }
+    _ = firing.cool(edit chamber)
     crack_risk.watch(edit at_risk, limit, before, chamber)
     ends_in += 1
   }
 
   proof ending_decides(start, ends_in)
-  proof end_decides_withholding(start, ends_in)
   var opens_in = ends_in
   while not chamber.is_cool() {
     invariant opens_in >= ends_in and model.of(firing, chamber) == start.after(opens_in, true)
@@ -113,37 +109,59 @@ pub fn of(firing_now: Firing, chamber_now: Chamber, pieces: [Piece]) -> Forecast
     ends_in,
     opens_in,
     at_risk,
-    withholds,
   }
 }
 
-// Whether a zone will get twice its heat work, if the cooling counts at every temperature. This is
-// kept out of a Forecast, since a status has no use for it.
-pub fn overfires(firing_now: Firing, chamber_now: Chamber) -> Bool {
+// Returns the outcome for which a firing shouldn't be started, if there is one. That's the
+// heating's own unless it matures, and then `overfired` if the cooling is too much for the load.
+// This is kept out of a Forecast, since a status has no use for it.
+pub fn bad_outcome(firing_now: Firing, chamber_now: Chamber) -> Ending? {
   spec start = model.of(firing_now, chamber_now)
-  claim result == start.will_overfire()
+  require firing_now.is_heating()
 
-  var firing = copy firing_now, chamber = chamber_now, uncounted: [Work; 3] = [0; 3]
+  claim (result is none)
+    == (start.will_mature() and not start.will_withhold() and not start.will_overfire())
+  claim if result is some(outcome) {
+    if start.will_mature() { outcome is :overfired } else { start.will_end_as(outcome) }
+  }
+
+  var firing = copy firing_now, chamber = chamber_now
   spec var minutes = 0
-  while firing.is_running() {
+  while firing.is_heating() {
     invariant minutes >= 0 and model.of(firing, chamber) == start.after(minutes, true)
+    invariant not start.withholds_within(minutes)
+    invariant every zone: Zone { firing.work[Int(zone)] == start.full_work(zone, minutes) }
+
+    firing.heat(edit chamber)
+    spec minutes += 1
+  }
+
+  proof ending_decides(start, minutes)
+  if firing.ending != :matured { return firing.ending }
+
+  var uncounted: [Work; 3] = [0; 3]
+  while firing.is_cooling() {
+    invariant minutes >= 0 and model.of(firing, chamber) == start.after(minutes, true)
+    invariant not firing.is_heating() and not start.withholds_within(minutes)
     invariant every zone: Zone {
       firing.work[Int(zone)] + uncounted[Int(zone)] == start.full_work(zone, minutes)
     }
 
-    if firing.is_heating() {
-      firing.heat(edit chamber)
-    } else {
-      before = chamber
-      _ = firing.cool(edit chamber)
-      uncounted[0] += uncounted_work(before, chamber, :top)
-      uncounted[1] += uncounted_work(before, chamber, :middle)
-      uncounted[2] += uncounted_work(before, chamber, :bottom)
-    }
+    // Above 650 degrees, the controller keeps an element off rather than overfire its zone. So the
+    // heat work never shows that the program asked for too much there, and only this does.
+    before = chamber
+    is_withheld = firing.cool(edit chamber)
+    if is_withheld { return :overfired }
 
+    // From there down, it neither counts heat work nor keeps an element off, so it's added up here.
+    uncounted[0] += uncounted_work(before, chamber, :top)
+    uncounted[1] += uncounted_work(before, chamber, :middle)
+    uncounted[2] += uncounted_work(before, chamber, :bottom)
     spec minutes += 1
   }
 
+  proof end_decides_withholding(start, minutes)
   proof end_decides_overfiring(start, minutes)
-  Zone.all.any(zone => firing.is_overfired_by(zone, uncounted[Int(zone)]))
+  overfires = Zone.all.any(zone => firing.is_overfired_by(zone, uncounted[Int(zone)]))
+  if overfires { :overfired } else { none }
 }

@@ -171,11 +171,9 @@ pub fn Kiln.check_program(self, program: Program) -> Forecast {
   if @firing is not none { fail Refusal.in_use }
   if @pieces.is_empty() { fail Refusal.empty }
   if program.find_too_fast(@pieces) is some(fault) { fail Refusal.too_fast(fault) }
-  expected = forecast.of(Firing(program), @chamber, @pieces)
-  if expected.ending is not :matured { fail Refusal.cannot_finish(expected.ending) }
-  overfires = expected.withholds or forecast.overfires(Firing(program), @chamber)
-  if overfires { fail Refusal.cannot_finish(:overfired) }
-  expected
+  firing = Firing(program)
+  if forecast.bad_outcome(firing, @chamber) is some(outcome) { fail Refusal.cannot_finish(outcome) }
+  forecast.of(firing, @chamber, @pieces)
 }
 
 pub fn Kiln.fire(edit self, program: Program) -> Forecast {

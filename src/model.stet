@@ -113,10 +113,13 @@ pub spec fn Model.stopped(self) -> Model {
 
 spec data Wait { minutes: Int }
 
-// The load can be finished: given power from now on, and the same elements, it will mature.
-pub spec fn Model.will_mature(self) -> Bool {
-  any wait: Wait { @after(wait.minutes, has_power: true).ending() == :matured }
+// Given power from now on, and the same elements, the heating will end in this way.
+pub spec fn Model.will_end_as(self, ending: Ending) -> Bool {
+  any wait: Wait { @after(wait.minutes, has_power: true).ending() == ending }
 }
+
+// Given the same, the load can be finished.
+pub spec fn Model.will_mature(self) -> Bool { @will_end_as(:matured) }
 
 // Given the same, an element will have to stay off in the cooling to prevent overfiring.
 pub spec fn Model.will_withhold(self) -> Bool {
