@@ -54,45 +54,6 @@ pub fn Program.rate_at(self, temperature: Temperature) -> Rate? {
   @heating[index].rate
 }
 
-pub fn Program.suits(self, pieces: [Piece]) -> Bool {
-  @heats_gently(pieces, from: room) and @cools_gently(pieces)
-}
-
-pub fn Program.cools_gently(self, pieces: [Piece]) -> Bool {
-  @cooling.all(segment => segment.cools_gently(pieces))
-}
-
-fn Segment.cools_gently(self, pieces: [Piece]) -> Bool {
-  @celsius >= 650 or pieces.all(piece => @rate <= piece.limit_at(120 * degree))
-}
-
-// This leaves out whatever is below `from`.
-pub fn Program.heats_gently(self, pieces: [Piece], from: Temperature) -> Bool {
-  every index in 0..@heating.size { @ramps_gently(index, pieces, from) }
-}
-
-// A limit never falls as the clay gets hotter, so a ramp is only compared with it at its start.
-fn Program.ramps_gently(self, index: Size, pieces: [Piece], from: Temperature) -> Bool {
-  require index < @heating.size
-
-  @heating[index].target() <= from
-    or pieces.all(piece => @heating[index].rate <= piece.limit_at(max(@start_of(index), from)))
-}
-
-// A program that heats a load gently is within every piece's limit at every temperature from there.
-pub proof fn suits_throughout(
-  program: Program,
-  pieces: [Piece],
-  from: Temperature,
-  temperature: Temperature,
-) {
-  require program.heats_gently(pieces, from), from <= temperature
-
-  claim if program.rate_at(temperature) is some(rate) {
-    every piece in pieces { rate <= piece.limit_at(temperature) }
-  }
-}
-
 // The index counts all of the segments.
 pub data TooFast { index: Size, limit: Rate }
 
@@ -141,4 +102,49 @@ pub fn Program.find_too_fast_heating(self, pieces: [Piece], from: Temperature) -
   }
 
   none
+}
+
+// ## The rules that claims judge by
+// These say what "too fast" means, and the functions above are proved to agree with them. They
+// spell out 650 and 120 on purpose. If they shared the code or its constants, one slip would change
+// both sides, and the proofs would still pass.
+
+pub spec fn Program.suits(self, pieces: [Piece]) -> Bool {
+  @heats_gently(pieces, from: room) and @cools_gently(pieces)
+}
+
+// This leaves out whatever is below `from`.
+pub spec fn Program.heats_gently(self, pieces: [Piece], from: Temperature) -> Bool {
+  every index in 0..@heating.size { @ramps_gently(index, pieces, from) }
+}
+
+// A limit never falls as the clay gets hotter, so a ramp is only compared with it at its start.
+spec fn Program.ramps_gently(self, index: Size, pieces: [Piece], from: Temperature) -> Bool {
+  require index < @heating.size
+
+  @heating[index].target() <= from
+    or pieces.all(piece => @heating[index].rate <= piece.limit_at(max(@start_of(index), from)))
+}
+
+pub spec fn Program.cools_gently(self, pieces: [Piece]) -> Bool {
+  @cooling.all(segment => segment.cools_gently(pieces))
+}
+
+// A segment that ends below 650 degrees is no faster than any piece's limit once it's dry.
+spec fn Segment.cools_gently(self, pieces: [Piece]) -> Bool {
+  @celsius >= 650 or pieces.all(piece => @rate <= piece.limit_at(120 * degree))
+}
+
+// A program that heats a load gently is within every piece's limit at every temperature from there.
+pub proof fn suits_throughout(
+  program: Program,
+  pieces: [Piece],
+  from: Temperature,
+  temperature: Temperature,
+) {
+  require program.heats_gently(pieces, from), from <= temperature
+
+  claim if program.rate_at(temperature) is some(rate) {
+    every piece in pieces { rate <= piece.limit_at(temperature) }
+  }
 }
