@@ -1,12 +1,23 @@
-// What happens to the kiln in a minute, as NOTES.md gives it. Claims and tests judge the controller
-// by this, so it mustn't use the controller's functions or limits, or one slip would change both.
-// It shares only the physics and the heat work curve.
+// The rules of a firing: what happens to the kiln in a minute, as README.md and NOTES.md give it.
+// Claims judge the controller by this, so it mustn't use the controller's functions or limits, or
+// one slip would change both.
+//
+// It does share four things with the controller, so a slip in one of them isn't caught here:
+// - the physics (Chamber.pass_minute)
+// - the heat work curve (heat_work.per_minute)
+// - the heat work that the firing has as its target (heat_work.ideal_for)
+// - a piece's limit (Piece.limit_at)
+// The last has claims of its own, and tests compare the others with plain_kiln.tests.
+part model_lemmas
+
 import ./chamber { Chamber, Temperatures, Zone }
 import ./clay { Piece }
 import ./firing { Ending, Firing }
 import ./heat_work
 import ./program { Program, Segment, suits_throughout }
 import ./units { Temperature, degree, room }
+
+// ## The state of a firing
 
 pub spec data CoolingProgress { index: Int, held: Int, is_over: Bool }
 
@@ -66,22 +77,6 @@ pub spec fn Model.is_firing(self) -> Bool { @is_heating() or @is_cooling() }
 
 pub spec fn Model.is_latched(self) -> Bool { @is_firing() or highest(@chamber) > 50 * degree }
 
-pub spec fn Model.next(self, has_power: Bool) -> Model {
-  opaque
-  unheated = driven(@chamber, [room; 3])
-  progress = @progress else return Model { progress: none, chamber: unheated }
-  if @is_cooling() and has_power and progress.cooling is some(cooling) {
-    return progress.cooled(cooling, @chamber)
-  }
-
-  if progress.ending is not none { return Model { progress, chamber: unheated } }
-  if has_power { progress.heated(@chamber) } else { progress.measured(unheated) }
-}
-
-pub spec fn Model.after(self, minutes: Int, has_power: Bool) -> Model {
-  if minutes <= 0 { self } else { @after(minutes - 1, has_power).next(has_power) }
-}
-
 pub spec fn Model.ending(self) -> Ending? { @progress?.ending }
 
 // The minutes that the hottest segment has been held for, which is 0 until it's reached.
@@ -111,48 +106,25 @@ pub spec fn Model.stopped(self) -> Model {
   }
 }
 
-spec data Wait { minutes: Int }
+// ## Time passing
 
-// Given power from now on, and the same elements, the heating will end in this way.
-pub spec fn Model.will_end_as(self, ending: Ending) -> Bool {
-  any wait: Wait { @after(wait.minutes, has_power: true).ending() == ending }
-}
-
-// Given the same, the load can be finished.
-pub spec fn Model.will_mature(self) -> Bool { @will_end_as(:matured) }
-
-// Given the same, an element will have to stay off in the cooling to prevent overfiring.
-pub spec fn Model.will_withhold(self) -> Bool {
-  any wait: Wait { @after(wait.minutes, has_power: true).withholds() }
-}
-
-pub spec fn Model.withholds_within(self, minutes: Int) -> Bool {
-  any minute in 0..minutes { @after(minute, has_power: true).withholds() }
-}
-
-// Given the same, a zone will get twice its heat work, counting the cooling at every temperature.
-pub spec fn Model.will_overfire(self) -> Bool {
-  any wait: Wait { @overfires_within(wait.minutes) }
-}
-
-pub spec fn Model.overfires_within(self, minutes: Int) -> Bool {
-  progress = @progress else return false
-  any zone: Zone { @full_work(zone, minutes) >= 2 * progress.needed }
-}
-
-// A zone's heat work after these minutes with power. It's that of every minute of the heating, and
-// of every later one in which the zone's element slows its fall, however cool that leaves it.
-pub spec fn Model.full_work(self, zone: Zone, minutes: Int) -> Int {
-  if minutes <= 0 {
-    return if @progress is some(progress) { progress.work[Int(zone)] } else { 0 }
+pub spec fn Model.next(self, has_power: Bool) -> Model {
+  opaque
+  unheated = driven(@chamber, [room; 3])
+  progress = @progress else return Model { progress: none, chamber: unheated }
+  if @is_cooling() and has_power and progress.cooling is some(cooling) {
+    return progress.cooled(cooling, @chamber)
   }
 
-  before = @after(minutes - 1, has_power: true)
-  after = @after(minutes, has_power: true).chamber
-  counts = before.is_heating() or is_slowed(before.chamber, after, zone)
-  @full_work(zone, minutes - 1)
-    + if counts { heat_work.per_minute(after.temperatures[Int(zone)]) } else { 0 }
+  if progress.ending is not none { return Model { progress, chamber: unheated } }
+  if has_power { progress.heated(@chamber) } else { progress.measured(unheated) }
 }
+
+pub spec fn Model.after(self, minutes: Int, has_power: Bool) -> Model {
+  if minutes <= 0 { self } else { @after(minutes - 1, has_power).next(has_power) }
+}
+
+// ## A minute of the heating
 
 spec fn Progress.heated(self, before: Chamber) -> Model {
   [top, middle, bottom] = before.temperatures
@@ -180,9 +152,13 @@ spec fn Progress.heated(self, before: Chamber) -> Model {
 // A zone climbs at the program's rate for its own temperature, but not past the current segment's,
 // nor to more than 15 degrees above the coldest zone.
 pub spec fn Progress.setpoint(self, temperature: Temperature, coldest: Int) -> Int {
+  min(temperature + @climb_from(temperature), min(@target(), coldest + 15 * degree))
+}
+
+// The rate of the first segment that ends above this temperature, or 0 if none does.
+spec fn Progress.climb_from(self, temperature: Temperature) -> Int {
   ramp = @program.heating.find_where(segment => temperature < segment.celsius * degree)
-  rate = if ramp is some(index) { @program.heating[index].rate } else { 0 }
-  min(temperature + rate, min(@target(), coldest + 15 * degree))
+  if ramp is some(index) { @program.heating[index].rate } else { 0 }
 }
 
 spec fn Progress.target(self) -> Int { @program.heating[@index].celsius * degree }
@@ -215,6 +191,8 @@ pub spec fn Progress.measured(self, chamber: Chamber) -> Model {
     chamber,
   }
 }
+
+// ## A minute of a cooling segment
 
 spec fn Progress.cooled(self, cooling: CoolingProgress, before: Chamber) -> Model {
   require 0 <= cooling.index < @program.cooling.size
@@ -287,6 +265,53 @@ pub spec fn Model.withholds(self) -> Bool {
   any zone: Zone { progress.would_overfire(segment, @chamber, zone) }
 }
 
+// ## What will happen
+
+spec data Wait { minutes: Int }
+
+// Given power from now on, and the same elements, the heating will end in this way.
+pub spec fn Model.will_end_as(self, ending: Ending) -> Bool {
+  any wait: Wait { @after(wait.minutes, has_power: true).ending() == ending }
+}
+
+// Given the same, the load can be finished.
+pub spec fn Model.will_mature(self) -> Bool { @will_end_as(:matured) }
+
+// Given the same, an element will have to stay off in the cooling to prevent overfiring.
+pub spec fn Model.will_withhold(self) -> Bool {
+  any wait: Wait { @after(wait.minutes, has_power: true).withholds() }
+}
+
+pub spec fn Model.withholds_within(self, minutes: Int) -> Bool {
+  any minute in 0..minutes { @after(minute, has_power: true).withholds() }
+}
+
+// Given the same, a zone will get twice its heat work, counting the cooling at every temperature.
+pub spec fn Model.will_overfire(self) -> Bool {
+  any wait: Wait { @overfires_within(wait.minutes) }
+}
+
+pub spec fn Model.overfires_within(self, minutes: Int) -> Bool {
+  progress = @progress else return false
+  any zone: Zone { @full_work(zone, minutes) >= 2 * progress.needed }
+}
+
+// A zone's heat work after these minutes with power. It's that of every minute of the heating, and
+// of every later one in which the zone's element slows its fall, however cool that leaves it.
+pub spec fn Model.full_work(self, zone: Zone, minutes: Int) -> Int {
+  if minutes <= 0 {
+    return if @progress is some(progress) { progress.work[Int(zone)] } else { 0 }
+  }
+
+  before = @after(minutes - 1, has_power: true)
+  after = @after(minutes, has_power: true).chamber
+  counts = before.is_heating() or is_slowed(before.chamber, after, zone)
+  @full_work(zone, minutes - 1)
+    + if counts { heat_work.per_minute(after.temperatures[Int(zone)]) } else { 0 }
+}
+
+// ## Harm to the load
+
 // No piece rises by more than its limit between these, whichever zone it's in.
 pub spec fn is_gentle(pieces: [Piece], before: Chamber, after: Chamber) -> Bool {
   every zone in 0..3 {
@@ -328,140 +353,11 @@ pub spec fn Model.may_rush(self, piece: Piece) -> Bool {
   progress = @progress else return false
   @is_heating() and any temperature: Temperature {
     temperature >= progress.floor()
-      and progress.program.rate_at(temperature) is some(rate)
-      and rate > piece.limit_at(temperature)
+      and progress.climb_from(temperature) > piece.limit_at(temperature)
   }
 }
 
-// Whatever heating is left is within the limits, wherever the zones are or can get to.
-pub spec fn Model.suits(self, pieces: [Piece]) -> Bool {
-  progress = @progress else return true
-  if not @is_heating() { return true }
-  lowest(@chamber) >= progress.floor() and progress.program.heats_gently(pieces, progress.floor())
-}
-
-proof fn next_is_gentle(now: Model, has_power: Bool, pieces: [Piece]) {
-  require now.suits(pieces)
-
-  claim now.next(has_power).suits(pieces)
-  claim is_gentle(pieces, now.chamber, now.next(has_power).chamber)
-
-  // Each zone climbs no faster than the program, which is within the limits wherever the zone is.
-  if now.is_heating() and now.progress is some(progress) {
-    suits_throughout(progress.program, pieces, progress.floor(), now.chamber.temperatures[0])
-    suits_throughout(progress.program, pieces, progress.floor(), now.chamber.temperatures[1])
-    suits_throughout(progress.program, pieces, progress.floor(), now.chamber.temperatures[2])
-  }
-}
-
-// A program that suits the load is within its limits in every minute, however many are played.
-pub proof fn stays_gentle(start: Model, has_power: Bool, pieces: [Piece], minutes: Int) {
-  require start.suits(pieces), minutes >= 0
-
-  claim start.after(minutes, has_power).suits(pieces)
-  claim every minute in 0..minutes {
-    is_gentle(
-      pieces,
-      start.after(minute, has_power).chamber,
-      start.after(minute + 1, has_power).chamber,
-    )
-  }
-
-  if minutes > 0 {
-    stays_gentle(start, has_power, pieces, minutes - 1)
-    next_is_gentle(start.after(minutes - 1, has_power), has_power, pieces)
-  }
-}
-
-proof fn stays_ended(start: Model, from: Int, until: Int) {
-  require from <= until, not start.after(from, true).is_heating()
-  decreases until - from
-
-  claim not start.after(until, true).is_heating()
-  claim start.after(until, true).ending() == start.after(from, true).ending()
-  claim if not start.after(from, true).is_firing() { not start.after(until, true).is_firing() }
-
-  if from < until { stays_ended(start, from, until - 1) }
-}
-
-// The heating ends only once, so any ending that it reaches says whether it will mature.
-pub proof fn ending_decides(start: Model, minutes: Int) {
-  require not start.after(minutes, true).is_heating()
-
-  claim start.will_mature() == (start.after(minutes, true).ending() == :matured)
-
-  prove every wait: Wait {
-    if start.after(wait.minutes, true).ending() == :matured {
-      start.after(minutes, true).ending() == :matured
-    }
-  } by {
-    if wait.minutes <= minutes {
-      stays_ended(start, wait.minutes, minutes)
-    } else {
-      stays_ended(start, minutes, wait.minutes)
-    }
-  }
-}
-
-// No element is kept off after the firing has ended.
-pub proof fn end_decides_withholding(start: Model, minutes: Int) {
-  require minutes >= 0, not start.after(minutes, true).is_firing()
-
-  claim start.will_withhold() == start.withholds_within(minutes)
-
-  prove every wait: Wait {
-    if start.after(wait.minutes, true).withholds() { start.withholds_within(minutes) }
-  } by {
-    if wait.minutes >= minutes { stays_ended(start, minutes, wait.minutes) }
-  }
-}
-
-// Heat work never falls, and none is added once the firing has ended.
-proof fn work_builds_up(start: Model, from: Int, until: Int) {
-  require 0 <= from <= until
-  decreases until - from
-
-  claim every zone: Zone { start.full_work(zone, from) <= start.full_work(zone, until) }
-  claim if not start.after(from, true).is_firing() {
-    every zone: Zone { start.full_work(zone, from) == start.full_work(zone, until) }
-  }
-
-  if from < until {
-    work_builds_up(start, from, until - 1)
-    if not start.after(from, true).is_firing() { stays_ended(start, from, until - 1) }
-  }
-}
-
-pub proof fn end_decides_overfiring(start: Model, minutes: Int) {
-  require minutes >= 0, not start.after(minutes, true).is_firing()
-
-  claim start.will_overfire() == start.overfires_within(minutes)
-
-  prove every wait: Wait {
-    if start.overfires_within(wait.minutes) { start.overfires_within(minutes) }
-  } by {
-    if wait.minutes <= minutes {
-      // What a zone had before the end, it still has at the end.
-      work_builds_up(start, max(wait.minutes, 0), minutes)
-    } else {
-      work_builds_up(start, minutes, wait.minutes)
-    }
-  }
-}
-
-// Once a minute has left the kiln cold and unheated, nothing more happens in it.
-pub proof fn stays_idle(start: Model, has_power: Bool, pieces: [Piece], from: Int, until: Int) {
-  require 1 <= from <= until
-  require not (start.after(from, has_power).is_firing() and has_power)
-  require start.after(from, has_power).chamber.is_at_room_temperature()
-
-  claim start.after(until, has_power) == start.after(from, has_power)
-  claim every zone: Zone {
-    start.risks(pieces, zone, until, has_power) == start.risks(pieces, zone, from, has_power)
-  }
-
-  if from < until { stays_idle(start, has_power, pieces, from, until - 1) }
-}
+// ## The chamber
 
 spec fn driven(chamber: Chamber, setpoints: Temperatures) -> Chamber {
   var later = chamber
