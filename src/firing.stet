@@ -61,7 +61,8 @@ pub type Firing {
   // Only a minute with power uses up any of the program.
   claim every method except [heat] { @index == (old self).index and @held == (old self).held }
   claim every method except [cool] {
-    @cooled().index == (old self).cooled().index and @cooled().held == (old self).cooled().held
+    @cooling_progress().index == (old self).cooling_progress().index
+      and @cooling_progress().held == (old self).cooling_progress().held
   }
 
 pub Firing is store.Row
@@ -106,7 +107,7 @@ pub fn Firing.is_cooling(self) -> Bool { @cooling is some(cooling) and not cooli
 
 pub fn Firing.is_running(self) -> Bool { @is_heating() or @is_cooling() }
 
-pub spec fn Firing.cooled(self) -> Cooling { @cooling else Cooling {} }
+pub spec fn Firing.cooling_progress(self) -> Cooling { @cooling else Cooling {} }
 
 // Either no zone has been to 800 degrees, or every zone is still at 573 or above.
 pub spec fn Firing.is_unchilled_in(self, chamber: Chamber) -> Bool {
@@ -229,7 +230,7 @@ pub fn Firing.cool(edit self, edit chamber: Chamber) -> Bool {
 
   // No zone falls faster than the segment's rate, unless it would even at full power, or its
   // element is off to prevent overfiring.
-  spec segment = old @program.cooling[@cooled().index]
+  spec segment = old @program.cooling[@cooling_progress().index]
   claim every zone: Zone {
     slowest = (old chamber).temperatures[Int(zone)] - segment.rate
     chamber.temperatures[Int(zone)] >= slowest
@@ -239,9 +240,9 @@ pub fn Firing.cool(edit self, edit chamber: Chamber) -> Bool {
 
   // Each minute brings the end nearer.
   claim not @is_cooling()
-    or @cooled().index > (old self).cooled().index
+    or @cooling_progress().index > (old self).cooling_progress().index
     or chamber.hottest() < (old chamber).hottest()
-    or (old self).cooled().held < @cooled().held < segment.hold
+    or (old self).cooling_progress().held < @cooling_progress().held < segment.hold
 
   top = @brake(chamber, :top)
   middle = @brake(chamber, :middle)
@@ -259,7 +260,7 @@ pub fn Firing.cool(edit self, edit chamber: Chamber) -> Bool {
 fn Firing.brake(self, chamber: Chamber, zone: Zone) -> Brake {
   require @is_cooling()
 
-  spec segment = @program.cooling[@cooled().index]
+  spec segment = @program.cooling[@cooling_progress().index]
   claim result.is_withheld == model.progress_of(self).would_overfire(segment, chamber, zone)
   claim result.setpoint == model.progress_of(self).cooling_setpoint(segment, chamber, zone)
 

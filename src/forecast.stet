@@ -79,9 +79,9 @@ pub fn of(firing_now: Firing, chamber_now: Chamber, pieces: [Piece]) -> Forecast
     invariant not firing.is_heating()
     decreases (
       if firing.is_cooling() { 1 } else { 0 },
-      firing.program.cooling.size - firing.cooled().index,
+      firing.program.cooling.size - firing.cooling_progress().index,
       chamber.hottest(),
-      max(24 * 60 - firing.cooled().held, 0),
+      max(24 * 60 - firing.cooling_progress().held, 0),
     )
 
     before = chamber

@@ -7,7 +7,7 @@ import ./crack_risk { AtRisk, no_risk }
 import ./firing { Firing }
 import ./forecast { Forecast }
 import ./model { Model, is_gentle, is_risky, stays_gentle, stays_idle }
-import ./program { Program, suits_throughout }
+import ./program { Program, gentle_throughout }
 import ./refusal { Refusal }
 import ./units { Minutes, degree }
 
@@ -378,9 +378,9 @@ fn Kiln.pass_minute(edit self) {
 
     // Each zone climbs no faster than the program, which is within the limits wherever the zone is.
     proof {
-      suits_throughout(firing.program, @pieces, firing.coldest_start(), @chamber.temperatures[0])
-      suits_throughout(firing.program, @pieces, firing.coldest_start(), @chamber.temperatures[1])
-      suits_throughout(firing.program, @pieces, firing.coldest_start(), @chamber.temperatures[2])
+      gentle_throughout(firing.program, @pieces, firing.coldest_start(), @chamber.temperatures[0])
+      gentle_throughout(firing.program, @pieces, firing.coldest_start(), @chamber.temperatures[1])
+      gentle_throughout(firing.program, @pieces, firing.coldest_start(), @chamber.temperatures[2])
     }
 
     firing.heat(edit @chamber)

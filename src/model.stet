@@ -14,7 +14,7 @@ import ./chamber { Chamber, Temperatures, Zone }
 import ./clay { Piece }
 import ./firing { Ending, Firing }
 import ./heat_work
-import ./program { Program, Segment, suits_throughout }
+import ./program { Program, Segment, gentle_throughout }
 import ./units { Temperature, degree, room }
 
 // ## The state of a firing
@@ -113,11 +113,11 @@ pub spec fn Model.next(self, has_power: Bool) -> Model {
   unheated = driven(@chamber, [room; 3])
   progress = @progress else return Model { progress: none, chamber: unheated }
   if @is_cooling() and has_power and progress.cooling is some(cooling) {
-    return progress.cooled(cooling, @chamber)
+    return progress.after_cooling_minute(cooling, @chamber)
   }
 
   if progress.ending is not none { return Model { progress, chamber: unheated } }
-  if has_power { progress.heated(@chamber) } else { progress.measured(unheated) }
+  if has_power { progress.after_heating_minute(@chamber) } else { progress.measured(unheated) }
 }
 
 pub spec fn Model.after(self, minutes: Int, has_power: Bool) -> Model {
@@ -126,7 +126,7 @@ pub spec fn Model.after(self, minutes: Int, has_power: Bool) -> Model {
 
 // ## A minute of the heating
 
-spec fn Progress.heated(self, before: Chamber) -> Model {
+spec fn Progress.after_heating_minute(self, before: Chamber) -> Model {
   [top, middle, bottom] = before.temperatures
   setpoints: Temperatures = [
     @setpoint(top, lowest(before)),
@@ -194,7 +194,7 @@ pub spec fn Progress.measured(self, chamber: Chamber) -> Model {
 
 // ## A minute of a cooling segment
 
-spec fn Progress.cooled(self, cooling: CoolingProgress, before: Chamber) -> Model {
+spec fn Progress.after_cooling_minute(self, cooling: CoolingProgress, before: Chamber) -> Model {
   require 0 <= cooling.index < @program.cooling.size
 
   segment = @program.cooling[cooling.index]
@@ -225,7 +225,7 @@ spec fn Progress.cooled(self, cooling: CoolingProgress, before: Chamber) -> Mode
 
 // A zone falls no faster than the segment's rate, nor below its temperature. One that's already
 // below is kept where it is.
-spec fn floor_of(segment: Segment, temperature: Temperature) -> Temperature {
+spec fn slowed_setpoint(segment: Segment, temperature: Temperature) -> Temperature {
   target = segment.celsius * degree
   if temperature <= target { temperature } else { max(temperature - segment.rate, target) }
 }
@@ -243,8 +243,8 @@ spec fn is_slowed(before: Chamber, after: Chamber, zone: Zone) -> Bool {
 
 // Slowing this zone's fall would add to its heat work, and leave that at twice the target or more.
 pub spec fn Progress.would_overfire(self, segment: Segment, before: Chamber, zone: Zone) -> Bool {
-  floor = floor_of(segment, before.temperatures[Int(zone)])
-  gain = cooling_work(before, driven(before, [floor; 3]), zone)
+  setpoint = slowed_setpoint(segment, before.temperatures[Int(zone)])
+  gain = cooling_work(before, driven(before, [setpoint; 3]), zone)
   gain > 0 and @work[Int(zone)] + gain >= 2 * @needed
 }
 
@@ -255,7 +255,7 @@ pub spec fn Progress.cooling_setpoint(
   zone: Zone,
 ) -> Temperature {
   if @would_overfire(segment, before, zone) { return room }
-  floor_of(segment, before.temperatures[Int(zone)])
+  slowed_setpoint(segment, before.temperatures[Int(zone)])
 }
 
 // In the next minute with power, an element stays off to prevent overfiring.
@@ -267,11 +267,12 @@ pub spec fn Model.withholds(self) -> Bool {
 
 // ## What will happen
 
-spec data Wait { minutes: Int }
+// Some number of minutes from now.
+spec data Elapsed { minutes: Int }
 
 // Given power from now on, and the same elements, the heating will end in this way.
 pub spec fn Model.will_end_as(self, ending: Ending) -> Bool {
-  any wait: Wait { @after(wait.minutes, has_power: true).ending() == ending }
+  any elapsed: Elapsed { @after(elapsed.minutes, has_power: true).ending() == ending }
 }
 
 // Given the same, the load can be finished.
@@ -279,7 +280,7 @@ pub spec fn Model.will_mature(self) -> Bool { @will_end_as(:matured) }
 
 // Given the same, an element will have to stay off in the cooling to prevent overfiring.
 pub spec fn Model.will_withhold(self) -> Bool {
-  any wait: Wait { @after(wait.minutes, has_power: true).withholds() }
+  any elapsed: Elapsed { @after(elapsed.minutes, has_power: true).withholds() }
 }
 
 pub spec fn Model.withholds_within(self, minutes: Int) -> Bool {
@@ -288,7 +289,7 @@ pub spec fn Model.withholds_within(self, minutes: Int) -> Bool {
 
 // Given the same, a zone will get twice its heat work, counting the cooling at every temperature.
 pub spec fn Model.will_overfire(self) -> Bool {
-  any wait: Wait { @overfires_within(wait.minutes) }
+  any elapsed: Elapsed { @overfires_within(elapsed.minutes) }
 }
 
 pub spec fn Model.overfires_within(self, minutes: Int) -> Bool {
@@ -344,7 +345,7 @@ pub spec fn Model.risks(self, pieces: [Piece], zone: Zone, minutes: Int, has_pow
 }
 
 // Once a zone has been to 800 degrees, nothing is reheated from below 573.
-spec fn Progress.floor(self) -> Temperature {
+spec fn Progress.coldest_start(self) -> Temperature {
   if @peak >= 800 * degree { 573 * degree } else { room }
 }
 
@@ -352,7 +353,7 @@ spec fn Progress.floor(self) -> Temperature {
 pub spec fn Model.may_rush(self, piece: Piece) -> Bool {
   progress = @progress else return false
   @is_heating() and any temperature: Temperature {
-    temperature >= progress.floor()
+    temperature >= progress.coldest_start()
       and progress.climb_from(temperature) > piece.limit_at(temperature)
   }
 }

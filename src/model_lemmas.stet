@@ -3,31 +3,33 @@
 part of model
 
 // Whatever heating is left is within the limits, wherever the zones are or can get to.
-pub spec fn Model.suits(self, pieces: [Piece]) -> Bool {
+pub spec fn Model.heats_gently_from_here(self, pieces: [Piece]) -> Bool {
   progress = @progress else return true
   if not @is_heating() { return true }
-  lowest(@chamber) >= progress.floor() and progress.program.heats_gently(pieces, progress.floor())
+  lowest(@chamber) >= progress.coldest_start()
+    and progress.program.heats_gently(pieces, progress.coldest_start())
 }
 
 proof fn next_is_gentle(now: Model, has_power: Bool, pieces: [Piece]) {
-  require now.suits(pieces)
+  require now.heats_gently_from_here(pieces)
 
-  claim now.next(has_power).suits(pieces)
+  claim now.next(has_power).heats_gently_from_here(pieces)
   claim is_gentle(pieces, now.chamber, now.next(has_power).chamber)
 
   // Each zone climbs no faster than the program, which is within the limits wherever the zone is.
   if now.is_heating() and now.progress is some(progress) {
-    suits_throughout(progress.program, pieces, progress.floor(), now.chamber.temperatures[0])
-    suits_throughout(progress.program, pieces, progress.floor(), now.chamber.temperatures[1])
-    suits_throughout(progress.program, pieces, progress.floor(), now.chamber.temperatures[2])
+    from = progress.coldest_start()
+    gentle_throughout(progress.program, pieces, from, now.chamber.temperatures[0])
+    gentle_throughout(progress.program, pieces, from, now.chamber.temperatures[1])
+    gentle_throughout(progress.program, pieces, from, now.chamber.temperatures[2])
   }
 }
 
-// A program that suits the load is within its limits in every minute, however many are played.
+// Such heating is within the load's limits in every minute, however many are played.
 pub proof fn stays_gentle(start: Model, has_power: Bool, pieces: [Piece], minutes: Int) {
-  require start.suits(pieces), minutes >= 0
+  require start.heats_gently_from_here(pieces), minutes >= 0
 
-  claim start.after(minutes, has_power).suits(pieces)
+  claim start.after(minutes, has_power).heats_gently_from_here(pieces)
   claim every minute in 0..minutes {
     is_gentle(
       pieces,
@@ -59,15 +61,15 @@ pub proof fn ending_decides(start: Model, minutes: Int) {
 
   claim start.will_mature() == (start.after(minutes, true).ending() == :matured)
 
-  prove every wait: Wait {
-    if start.after(wait.minutes, true).ending() == :matured {
+  prove every elapsed: Elapsed {
+    if start.after(elapsed.minutes, true).ending() == :matured {
       start.after(minutes, true).ending() == :matured
     }
   } by {
-    if wait.minutes <= minutes {
-      stays_ended(start, wait.minutes, minutes)
+    if elapsed.minutes <= minutes {
+      stays_ended(start, elapsed.minutes, minutes)
     } else {
-      stays_ended(start, minutes, wait.minutes)
+      stays_ended(start, minutes, elapsed.minutes)
     }
   }
 }
@@ -78,10 +80,10 @@ pub proof fn end_decides_withholding(start: Model, minutes: Int) {
 
   claim start.will_withhold() == start.withholds_within(minutes)
 
-  prove every wait: Wait {
-    if start.after(wait.minutes, true).withholds() { start.withholds_within(minutes) }
+  prove every elapsed: Elapsed {
+    if start.after(elapsed.minutes, true).withholds() { start.withholds_within(minutes) }
   } by {
-    if wait.minutes >= minutes { stays_ended(start, minutes, wait.minutes) }
+    if elapsed.minutes >= minutes { stays_ended(start, minutes, elapsed.minutes) }
   }
 }
 
@@ -106,14 +108,14 @@ pub proof fn end_decides_overfiring(start: Model, minutes: Int) {
 
   claim start.will_overfire() == start.overfires_within(minutes)
 
-  prove every wait: Wait {
-    if start.overfires_within(wait.minutes) { start.overfires_within(minutes) }
+  prove every elapsed: Elapsed {
+    if start.overfires_within(elapsed.minutes) { start.overfires_within(minutes) }
   } by {
-    if wait.minutes <= minutes {
+    if elapsed.minutes <= minutes {
       // What a zone had before the end, it still has at the end.
-      work_builds_up(start, max(wait.minutes, 0), minutes)
+      work_builds_up(start, max(elapsed.minutes, 0), minutes)
     } else {
-      work_builds_up(start, minutes, wait.minutes)
+      work_builds_up(start, minutes, elapsed.minutes)
     }
   }
 }

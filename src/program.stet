@@ -136,7 +136,7 @@ spec fn Segment.cools_gently(self, pieces: [Piece]) -> Bool {
 }
 
 // A program that heats a load gently is within every piece's limit at every temperature from there.
-pub proof fn suits_throughout(
+pub proof fn gentle_throughout(
   program: Program,
   pieces: [Piece],
   from: Temperature,

@@ -7,7 +7,7 @@ import ./refusal { Refusal }
 import ./units { Rate }
 
 // The longest program fires and cools in about 140 days.
-type Wait = Int where 1 <= it <= 1_000_000
+type AdvanceMinutes = Int where 1 <= it <= 1_000_000
 
 pub type Request = command(Command) | query(Query)
 
@@ -21,7 +21,7 @@ pub type Command =
   | set_strength(Zone, Strength)
   | cut_power
   | restore_power
-  | advance(Wait)
+  | advance(AdvanceMinutes)
 
 pub type Query = check(Program) | status
 
@@ -59,7 +59,7 @@ fn parse_element(arguments: [Str]) -> Request? {
 
 fn parse_advance(arguments: [Str]) -> Request? {
   [minutes] = arguments else return none
-  :command(:advance(try Wait.of(try minutes.parse_digits(10))))
+  :command(:advance(try AdvanceMinutes.of(try minutes.parse_digits(10))))
 }
 
 fn parse_correction(arguments: [Str]) -> Request? {
