@@ -19,32 +19,49 @@ pub const options: listener.Options = listener.Options {
   shutdown_timeout: 4s,
 }
 
+// A reply is normally held while more requests are waiting, so that a batch is answered together.
+type Delivery =
+  | batched
+  | at_once     // It would go out of date if it were held.
+  | then_close  // The client may be speaking another protocol, so its later lines mustn't be run.
+
+data Reply { text: Text, delivery: Delivery }
+
 pub fn handle_connection(edit connection: listener.Connection) {
   loop {
     connection.mark_idle()
-    line = connection.read_line(max_line_size)
-    var is_status = false
-    reply = {
-      request = protocol.parse(line)
-      is_status = request is :query(:status)
-      respond(request)
-    } catch e {
-      match e {
-        // The client may be speaking another protocol, so its later lines mustn't be run.
-        Refusal(:unknown_command) => return connection.send("ERR unknown_command\n")
-        Refusal(refusal) => "ERR {refusal.words()}"
-        error.Error(failure) => {
-          Log.line("can't save a command: {failure}")
-          if failure.had_no_effect() { "ERR not_saved" } else { "ERR maybe_saved" }
-        }
-      }
+    reply = reply_to(connection.read_line(max_line_size))
+    connection.send("{reply.text}\n")
+    match reply.delivery {
+      :batched => {}
+      :at_once => connection.flush()
+      :then_close => return
     }
-
-    connection.send("{reply}\n")
-
-    // Replies are held while more requests are waiting, but a status would go out of date.
-    if is_status { connection.flush() }
   }
+}
+
+fn reply_to(line: [u8]) -> Reply {
+  request = protocol.parse(line) catch refusal {
+    delivery: Delivery = if refusal is :unknown_command { :then_close } else { :batched }
+    return Reply { text: refused(refusal), delivery }
+  }
+
+  text = respond(request) catch e {
+    match e {
+      Refusal(refusal) => refused(refusal)
+      error.Error(failure) => report_failed_save(failure)
+    }
+  }
+
+  Reply { text, delivery: if request is :query(:status) { :at_once } else { :batched } }
+}
+
+fn refused(refusal: Refusal) -> Text { "ERR {refusal.words()}" }
+
+// Logs the cause, and returns what the caller is told.
+fn report_failed_save(failure: error.Error) -> Text {
+  Log.line("can't save a command: {failure}")
+  if failure.had_no_effect() { "ERR not_saved" } else { "ERR maybe_saved" }
 }
 
 fn respond(request: protocol.Request) -> Text {
