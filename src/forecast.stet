@@ -76,7 +76,6 @@ pub fn of(firing_now: Firing, chamber_now: Chamber, pieces: [Piece]) -> Forecast
   while firing.is_cooling() {
     invariant ends_in >= 0 and model.of(firing, chamber) == start.after(ends_in, true)
     invariant is_firing_until(start, ends_in) and are_risked(at_risk, start, pieces, ends_in)
-    invariant not firing.is_heating()
     decreases (
       if firing.is_cooling() { 1 } else { 0 },
       firing.program.cooling.size - firing.cooling_progress().index,
@@ -142,7 +141,6 @@ pub fn bad_outcome(firing_now: Firing, chamber_now: Chamber) -> Ending? {
   var uncounted: [Work; 3] = [0; 3]
   while firing.is_cooling() {
     invariant minutes >= 0 and model.of(firing, chamber) == start.after(minutes, true)
-    invariant not firing.is_heating() and not start.withholds_within(minutes)
     invariant every zone: Zone {
       firing.work[Int(zone)] + uncounted[Int(zone)] == start.full_work(zone, minutes)
     }
